@@ -1,0 +1,54 @@
+// The animals, and the letters that stand for them on the keyboard and in links.
+
+pub table Animal | letter: Char | plural: Str {
+  duck           | 'd'          | "ducks"
+  hen            | 'h'          | "hens"
+  goose          | 'g'          | "geese"
+  moose          | 'm'          | "moose"
+  cat            | 'c'          | "cats"
+  rat            | 'r'          | "rats"
+  pig            | 'p'          | "pigs"
+}
+
+pub type Row = List<Animal>
+
+pub fn from_letter(letter: Char) -> Animal? {
+  Animal.all.first_where(animal => animal.letter == letter)
+}
+
+// Reads letters such as "ddh", and returns none if one of them isn't an animal's.
+pub fn parse_row(letters: Str) -> Row? {
+  var row = Row()
+  for letter in letters.chars { row.push(try from_letter(letter)) }
+  row
+}
+
+// This is for rows that are written in the source, where a wrong letter is a bug.
+pub fn row(letters: Str) -> Row { parse_row(letters) else panic("a letter isn't an animal's") }
+
+pub fn letters(animals: [Animal]) -> Text { animals.map(animal => "{animal.letter}").join("") }
+
+// Names a row for a person, as in "2 ducks, hen".
+pub fn describe(animals: [Animal]) -> Text {
+  if animals.is_empty() { return "nobody" }
+
+  runs(animals)
+    .map(run => if run.size == 1 { "{run.animal.name}" } else { "{run.size} {run.animal.plural}" })
+    .join(", ")
+}
+
+// Neighbors of one kind, of which the first is at `from`.
+pub data Run { animal: Animal, from: Int, size: Int }
+
+pub fn runs(animals: [Animal]) -> List<Run> {
+  var found = List<Run>()
+  for at, animal in animals {
+    if at > 0 and animals[at - 1] == animal {
+      found[found.size - 1].size += 1
+    } else {
+      found.push(Run { animal, from: at, size: 1 })
+    }
+  }
+
+  found
+}

@@ -1,0 +1,13 @@
+test "a row's letters read back as the same row" (animals: List<Animal>) {
+  expect parse_row(letters(animals)) == animals
+}
+
+test "a letter that's no animal's spoils the row" {
+  expect parse_row("ddx") is none
+  expect parse_row("d h") is none
+}
+
+test "a row is described by its runs" {
+  expect describe(row("")) == "nobody"
+  expect describe(row("ddhggd")) == "2 ducks, hen, 2 geese, duck"
+}
