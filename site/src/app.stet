@@ -1,15 +1,24 @@
-import ./art/creatures { Lineup }
-import ./art/farm { Farm }
-import ./art/people { Figure }
-import ./rules/animals { Animal }
+import ./rules/animals
+import ./rules/notation
+import ./rules/parade { Parade }
 import ./rules/readers { Reader }
+import ./stage/controls { Controls }
+import ./stage/playback { player }
+import ./stage/stage { Stage }
 
 view Page() {
+  live spell = notation.spell("m-ggg.g-dd")
+  live parade = Parade(Reader.pip.read_aloud(@spell), animals.row("mm"))
+  live playback = player(@parade)
+
   <main class="light flow">
-    <Farm/>
-    <div class="row">
-      for reader in Reader.all { <Figure reader={reader} is_alarmed={false} width="120"/> }
-    </div>
-    <Lineup row={Animal.all}/>
+    <Stage
+      parade={@parade}
+      written={@spell}
+      reader={:pip}
+      wanted={animals.row("dddddddddddd")}
+      player={@playback}
+    />
+    <Controls player={@playback}/>
   </main>
 }

@@ -1,0 +1,55 @@
+import test_tabs { BrowserTab, css, open_tab, wait }
+import ./helpers { field, headline }
+
+with test_tabs
+
+// Pip reads "moose becomes three geese" as "moose becomes three moose".
+fn open_explosion() -> BrowserTab { open_tab("/") }
+
+test "the apprentice's slips are shown beside the words that were written" {
+  tab = open_explosion()
+  expect tab.is_visible("Pip reads charm 1")
+  expect tab.texts(css(".incantation")) == ["moose … become goose moose goose moose goose moose!"]
+  expect tab.texts(css(".incantation del")) == ["goose", "goose", "goose"]
+}
+
+test "a parade can be stepped both ways" {
+  tab = open_explosion()
+  expect field(tab) == "2 moose" and tab.is_disabled("Step back")
+  tab.click("Step forward")
+  tab.click("Step forward")
+  expect field(tab) == "6 moose" and tab.count(css(".actor")) == 6
+  expect tab.count(css(".actor.matched")) == 1
+  tab.click("Step back")
+  expect field(tab) == "4 moose"
+}
+
+test "an explosion plays to its end, and can be rewound" {
+  tab = open_explosion()
+  tab.click("Play")
+  wait(20s)
+  expect headline(tab) == "Too many moose!" and field(tab) == "122 moose"
+  expect tab.is_disabled("Step forward")
+  tab.click("Rewind")
+  expect field(tab) == "2 moose" and headline(tab) == ""
+}
+
+test "pausing or stepping stops the parade" {
+  tab = open_explosion()
+  tab.click("Play")
+  wait(1100ms)
+  tab.click("Pause")
+  wait(5s)
+  expect field(tab) == "4 moose"
+  tab.click("Play")
+  tab.click("Step forward")
+  wait(5s)
+  expect field(tab) == "6 moose"
+}
+
+test "playing from the end starts over" {
+  tab = open_explosion()
+  tab.click("Skip to the end")
+  tab.click("Play")
+  expect field(tab) == "2 moose"
+}
