@@ -2,7 +2,7 @@ import ./rules/animals
 import ./rules/notation
 import ./rules/parade { Parade }
 import ./rules/readers { Reader }
-import ./stage/controls { Controls }
+import ./stage/record { Record }
 import ./stage/playback { player }
 import ./stage/stage { Stage }
 
@@ -19,6 +19,6 @@ view Page() {
       wanted={animals.row("dddddddddddd")}
       player={@playback}
     />
-    <Controls player={@playback}/>
+    <Record parade={@parade} player={@playback}/>
   </main>
 }

@@ -53,3 +53,28 @@ test "playing from the end starts over" {
   tab.click("Play")
   expect field(tab) == "2 moose"
 }
+
+test "the record counts the steps and the animals, and winds to any step" {
+  tab = open_explosion()
+  expect tab.texts(css(".figures > *")) == ["Step 0 of 60", "2 animals, peak 122"]
+  expect tab.attribute(css(".chart svg"), "viewBox") == "0 0 610 122"
+  tab.type("Step", "25")
+  expect tab.texts(css(".figures > *")) == ["Step 25 of 60", "52 animals, peak 122"]
+  expect field(tab) == "52 moose" and tab.count(css(".actor")) == 52
+}
+
+test "the record draws the animals that the apprentice made, and not those that were written" {
+  tab = open_explosion()
+  moose = tab.attribute(css(".chart [data-animal=moose]"), "d") else ""
+  expect moose.starts_with("M0 122v-2h9v2zM10 122v-4h9v4z")
+  expect tab.attribute(css(".chart [data-animal=goose]"), "d") == ""
+}
+
+test "a press on the chart goes to the column under it" {
+  tab = open_explosion()
+  width = tab.bounding_box("Step").width
+  tab.point_at("Step", width * 7.5 / 61.0, 20.0)
+  tab.pointer_down()
+  tab.pointer_up()
+  expect tab.is_visible("Step 7 of 60")
+}
