@@ -22,3 +22,45 @@ body {
   color: var(--ink);
   background: radial-gradient(90rem 40rem at 70% 0, #46346f, transparent) no-repeat var(--night);
 }
+
+.site { max-width: 84rem; margin-inline: auto; padding: 0 1rem 1rem; background: none }
+
+.masthead { display: flex; align-items: center; gap: 0.3rem; height: 3.6rem; background: none }
+
+.logo {
+  --token-size: 2.3rem;
+  display: flex;
+  align-items: center;
+  gap: 0.5rem;
+  margin-inline-end: auto;
+  color: var(--gold);
+  font: 700 clamp(1.05rem, 4.5vw, 1.5rem) var(--font-heading);
+  text-decoration: none;
+  white-space: nowrap;
+}
+
+.paper {
+  padding: 0.9rem 1.1rem;
+  border-radius: 1rem;
+  background: var(--paper);
+  color: var(--ink);
+  box-shadow: 0 0.5rem 1.5rem #0005;
+}
+
+/* The desk, where a spell is written, is beside the yard, where it's tried. */
+.workshop { display: grid; grid-template-columns: 27rem minmax(0, 1fr); gap: 0.9rem; outline: none }
+.desk, .yard { display: flex; flex-direction: column; gap: 0.9rem }
+.yard { align-self: start }
+.spellbook { flex: 1 }
+
+.brief { display: grid; gap: 0.4rem }
+.brief h1 { margin: 0; font-size: 1.6rem; line-height: 1.15 }
+.brief p { margin: 0 }
+
+/* In one column, the parade comes between the request and the spellbook. */
+@media (width < 60rem) {
+  .site { padding-inline: 0.5rem }
+  .workshop { grid-template-columns: minmax(0, 1fr); gap: 0.6rem }
+  .desk, .yard { display: contents }
+  .spellbook { order: 1 }
+}

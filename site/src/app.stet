@@ -1,24 +1,29 @@
-import ./rules/animals
-import ./rules/notation
-import ./rules/parade { Parade }
-import ./rules/readers { Reader }
-import ./stage/record { Record }
-import ./stage/playback { player }
-import ./stage/stage { Stage }
+// The page's addresses, and the frame round every screen.
+import widgets/toasts
+import widgets/tooltips
+import ./art/creatures { Token }
+import ./puzzle_screen { PuzzleScreen }
+import ./rules/puzzles { Puzzle }
 
-view Page() {
-  live spell = notation.spell("m-ggg.g-dd")
-  live parade = Parade(Reader.pip.read_aloud(@spell), animals.row("mm"))
-  live playback = player(@parade)
+view Layout(children: view()) {
+  <div class="site light">
+    <header class="masthead dark">
+      <a class="logo" href="/"><Token animal={:duck}/>"Too Many Ducks"</a>
+    </header>
+    children()
+    <toasts.ToastList/>
+    <tooltips.Tooltips/>
+  </div>
+}
 
-  <main class="light flow">
-    <Stage
-      parade={@parade}
-      written={@spell}
-      reader={:pip}
-      wanted={animals.row("dddddddddddd")}
-      player={@playback}
-    />
-    <Record parade={@parade} player={@playback}/>
+view Home() at "/" in Layout { <PuzzleScreen puzzle={:hens}/> }
+
+view Play(puzzle: Puzzle) at "/puzzles/{puzzle}" in Layout { <PuzzleScreen puzzle={puzzle}/> }
+
+view NotFound() at else in Layout {
+  <title>"Too Many Ducks"</title>
+  <main class="brief paper">
+    <h1>"Not enough ducks"</h1>
+    <p>"There’s nothing at this address. " <a href="/">"Go back to the farm"</a></p>
   </main>
 }

@@ -7,3 +7,29 @@ pub fn field(tab: BrowserTab) -> Text {
 }
 
 pub fn headline(tab: BrowserTab) -> Text { tab.texts(css(".bubble strong")).join("") }
+
+// The charms in the book, as in "2 ducks → hen".
+pub fn book(tab: BrowserTab) -> List<Text> {
+  List.filled_by(
+    tab.count(css(".charm")),
+    line => "{side(tab, line, "find")} → {side(tab, line, "make")}",
+  )
+}
+
+fn side(tab: BrowserTab, line: Int, name: Str) -> Text {
+  label =
+    tab.attribute(css("#charm-{line}-{name}"), "aria-label") else panic("the slot has no label")
+  label.strip_prefix("Charm {line + 1} {name}s ") else panic("the slot's label has another form")
+}
+
+// Clears the book, and types a spell that's in the letters of notation.stet.
+pub fn write(tab: BrowserTab, spell: Str) {
+  for _ in 0..tab.count(css(".charm")) { tab.click("Remove charm 1") }
+  for letter in spell.chars {
+    tab.press(match letter {
+      '-' => "right"
+      '.' => "n"
+      else => "{letter}"
+    })
+  }
+}

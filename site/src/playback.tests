@@ -4,7 +4,7 @@ import ./helpers { field, headline }
 with test_tabs
 
 // Pip reads "moose becomes three geese" as "moose becomes three moose".
-fn open_explosion() -> BrowserTab { open_tab("/") }
+fn open_explosion() -> BrowserTab { open_tab("/puzzles/moose") }
 
 test "the apprentice's slips are shown beside the words that were written" {
   tab = open_explosion()

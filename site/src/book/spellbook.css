@@ -1,0 +1,74 @@
+.spellbook { display: flex; flex-direction: column; padding: 0; container-type: inline-size }
+
+header { display: flex; align-items: center; padding: 0.6rem 0.7rem 0.2rem 1.1rem }
+h2 { margin: 0 auto 0 0; font-size: 1.1rem }
+
+.charms { gap: 0; margin: 0; padding: 0 0.4rem }
+.charms > :global(li) { gap: 0; padding: 0; border: 0; background: none; box-shadow: none }
+
+.charm {
+  --token-size: min(2rem, 6.6cqw);
+  display: grid;
+  flex: 1;
+  grid-template-columns: 1.3rem 1fr auto 1fr auto;
+  align-items: center;
+  gap: 0.2rem;
+  padding: 0.2rem 0 0.2rem 0.15rem;
+  border-radius: 0.7rem;
+}
+
+.due { background: #ffe9a0 }
+.ordinal { font: 700 0.95rem var(--font-heading); text-align: center }
+
+.slot {
+  display: flex;
+  align-items: center;
+  gap: 0;
+  min-width: 0;
+  height: 2.6rem;
+  padding: 0 0.2rem;
+  border: 2px solid transparent;
+  border-radius: 0.6rem;
+  background: var(--paper-shade);
+  touch-action: manipulation;
+}
+
+.slot:hover { border-color: var(--paper-edge) }
+.slot[aria-pressed="true"] { border-color: var(--primary); background: white }
+.slot em { order: 1; padding-inline: 0.3rem; color: #75664f; font-size: 0.9rem; font-weight: 400 }
+
+/* This is the caret. */
+.slot[aria-pressed="true"]::after { content: ""; flex: none; width: 2px; height: 1.6rem; background: var(--primary) }
+
+.word { position: relative; display: flex }
+
+.slip {
+  --token-size: 0.9rem;
+  position: absolute;
+  z-index: 1;
+  top: -0.5rem;
+  right: -0.1rem;
+  display: flex;
+  padding: 1px;
+  border: 1px solid var(--fail);
+  border-radius: 50% 50% 50% 0;
+  background: white;
+}
+
+.add { align-self: flex-start; margin: 0.2rem 0.7rem 0.5rem }
+
+footer {
+  position: sticky;
+  z-index: 2;
+  bottom: 0;
+  display: grid;
+  gap: 0.6rem;
+  margin-top: auto;
+  padding: 0.6rem 1rem 0.9rem;
+  border-top: 1px solid var(--paper-edge);
+  border-radius: 0 0 1rem 1rem;
+  background: var(--paper-shade);
+}
+
+.prompt { margin: 0; font-size: 0.82rem }
+.cast { font-weight: 700 }

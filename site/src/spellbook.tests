@@ -1,0 +1,97 @@
+import test_tabs { css, open_tab, wait }
+import ./helpers { book, field, headline, write }
+
+with test_tabs
+
+test "a charm is written by clicking, and then cast" {
+  tab = open_tab("/")
+  expect headline(tab) == "Ready when you are."
+  tab.click("Add hen to the charm")
+  tab.click("Charm 1 makes nobody")
+  tab.click("Add pig to the charm")
+  tab.click("Erase from the charm")
+  tab.click("Add duck to the charm")
+  expect book(tab) == ["hen → duck"]
+  expect tab.count(css("#charm-0-find [data-animal=hen]")) == 1
+
+  tab.click("Cast the spell")
+  wait(5s)
+  expect field(tab) == "3 ducks, pig, duck" and headline(tab) == "Ta-da!"
+}
+
+test "the keyboard writes only the animals that are in the tray" {
+  tab = open_tab("/")
+  for key in ["h", "g", "p", "backspace", "right", "d", "n", "p", "left", "d"] { tab.press(key) }
+  expect book(tab) == ["hen → 2 ducks", "pig → nobody"]
+}
+
+test "a fifth animal is refused, with a reason" {
+  tab = open_tab("/")
+  write(tab, "ddddh")
+  expect book(tab) == ["4 ducks → nobody"]
+  expect tab.is_visible("Each side of a charm holds 4 animals at most.")
+}
+
+test "the book stops at twelve charms" {
+  tab = open_tab("/")
+  write(tab, ".".repeat(14))
+  expect book(tab).size == 12 and tab.is_disabled("Add a charm")
+}
+
+test "removing a charm and starting over can both be undone" {
+  tab = open_tab("/puzzles/moose")
+  expect tab.is_disabled("Undo")
+  tab.click("Remove charm 1")
+  expect book(tab) == ["goose → 2 ducks"]
+  tab.click("Start over")
+  expect book(tab) == ["moose → 3 geese", "goose → 2 ducks"]
+  tab.click("Undo")
+  expect book(tab) == ["goose → 2 ducks"]
+  tab.press("ctrl+z")
+  expect book(tab).size == 2
+  tab.click("Redo")
+  expect book(tab) == ["goose → 2 ducks"]
+}
+
+test "reordering the charms changes which is read first" {
+  tab = open_tab("/puzzles/doubling")
+  write(tab, "g-.gd-ddg")
+  tab.click("Skip to the end")
+  expect field(tab) == "3 ducks"
+
+  tab.focus(css(".charms li:nth-child(2) > button"))
+  for key in ["space", "up", "space"] { tab.press(key) }
+  expect book(tab) == ["goose, duck → 2 ducks, goose", "goose → nobody"]
+  expect tab.texts(css(".due .ordinal")) == ["1"]
+  tab.click("Skip to the end")
+  expect field(tab) == "6 ducks"
+  tab.click("Step back")
+  expect tab.texts(css(".due .ordinal")) == ["2"]
+}
+
+test "an edit stops the parade and rewinds it, but moving the cursor doesn't" {
+  tab = open_tab("/puzzles/moose")
+  tab.click("Cast the spell")
+  wait(1100ms)
+  tab.click("Charm 2 makes 2 ducks")
+  expect field(tab) == "4 moose" and tab.is_visible("Pause")
+  tab.press("d")
+  wait(5s)
+  expect field(tab) == "2 moose"
+}
+
+test "the book marks the words that the reader on stage gets wrong" {
+  tab = open_tab("/puzzles/moose")
+  expect tab.count(css(".slip [data-animal=moose]")) == 4
+  tab.click("The wizard")
+  expect tab.count(css(".slip")) == 0
+  tab.click("Skip to the end")
+  expect field(tab) == "12 ducks"
+}
+
+test "the arrow keys work the slider while it has the focus" {
+  tab = open_tab("/puzzles/moose")
+  tab.press_in("Step", "right")
+  expect field(tab) == "4 moose"
+  expect tab.attribute(css("#charm-0-find"), "aria-pressed") == "true"
+}

@@ -1,0 +1,50 @@
+// The stage, with the choice of reader above it and the record below.
+import widgets/tabs
+import ../art/people { Portrait }
+import ../rules/animals { Row }
+import ../rules/charms { Charm }
+import ../rules/parade { Parade }
+import ../rules/readers { Reader }
+import ./playback { player }
+import ./record { Record }
+import ./stage { Stage }
+
+pub view Theater(
+  parade: Parade,
+  written: [Charm],
+  wanted: Row?,
+  player: player,
+  voices: [Reader],
+  reader: Reader,
+  on.choose: Reader,
+) {
+  // The tabs and the slider need the arrow keys, which would otherwise move the spellbook's cursor.
+  <section
+    id="theater"
+    class="theater"
+    aria-label="Parade"
+    on.keydown={if event.key.starts_with("Arrow") { event.stop_propagation() }}
+  >
+    if voices.size > 1 {
+      <div class="voices dark">
+        <tabs.Tabs
+          id="voices"
+          aria-label="Reader"
+          items={voices}
+          selected={reader}
+          on.select={on.choose(value)}
+        >
+          view label(voice) {
+            <Portrait reader={voice}/><span class="name">{voice.title}</span>
+          }
+        </tabs.Tabs>
+      </div>
+      <tabs.Panel id="voices" class="panel">
+        <Stage parade={parade} written={written} reader={reader} wanted={wanted} player={player}/>
+      </tabs.Panel>
+    } else {
+      <Stage parade={parade} written={written} reader={reader} wanted={wanted} player={player}/>
+    }
+    <Record parade={parade} player={player}/>
+  </section>
+}
