@@ -47,6 +47,9 @@ body {
   box-shadow: 0 0.5rem 1.5rem #0005;
 }
 
+.gold { border-color: transparent; background: var(--gold); color: var(--ink); font-weight: 700 }
+.gold:hover { background: #ffdf7a }
+
 /* The desk, where a spell is written, is beside the yard, where it's tried. */
 .workshop { display: grid; grid-template-columns: 27rem minmax(0, 1fr); gap: 0.9rem; outline: none }
 .desk, .yard { display: flex; flex-direction: column; gap: 0.9rem }

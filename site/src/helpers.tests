@@ -33,3 +33,24 @@ pub fn write(tab: BrowserTab, spell: Str) {
     })
   }
 }
+
+pub fn status(tab: BrowserTab) -> Text { tab.texts(css(".trials [role=status]")).join("") }
+
+// The marks on the test at some position in the list, as in ["The wizard passes", "Pip fails"].
+pub fn marks(tab: BrowserTab, position: Int) -> List<Text> {
+  labels(tab, ".trials li:nth-child({position}) .mark")
+}
+
+// The row that a test starts from, and the row that it requests.
+pub fn trial_rows(tab: BrowserTab, position: Int) -> List<Text> {
+  rows = ".trials li:nth-child({position}) .lineup"
+  labels(tab, "{rows}:first-child") + labels(tab, "{rows}:last-child")
+}
+
+fn labels(tab: BrowserTab, selector: Str) -> List<Text> {
+  count = tab.count(css(selector))
+  List.filled_by(count, i => {
+    target = if count == 1 { "{selector}" } else { "{selector}:nth-child({i + 1})" }
+    tab.attribute(css(target), "aria-label") else panic("it has no label")
+  })
+}

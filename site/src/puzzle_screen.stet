@@ -1,57 +1,49 @@
-// One puzzle: its request, the spellbook and the parade.
+// One puzzle: its request, the spellbook, the parade and the tests.
 import ./book/editing { editor }
 import ./book/spellbook { Spellbook }
+import ./brief { Brief }
+import ./examining { examiner }
 import ./rules/animals
 import ./rules/notation
 import ./rules/parade { Parade }
 import ./rules/puzzles { Puzzle }
-import ./rules/readers { Reader }
-import ./rules/trials { trials_of }
 import ./stage/playback { player }
 import ./stage/theater { Theater }
+import ./trial_list { TrialList }
 import ./workshop { Workshop }
 
 pub view PuzzleScreen(puzzle: Puzzle) {
-  live voices = puzzles.readers(puzzle.chapter)
   live kinds = animals.row(puzzle.tray)
-  live trial = trials_of(puzzle)[0]
-
-  var reader = @voices[@voices.size - 1]
-
-  live book = editor(notation.spell(puzzle.starter), on.change: @show.seek(0))
-  live parade = Parade(@reader.read_aloud(@book.spell), @trial.start)
+  live starter = notation.spell(puzzle.starter)
+  live book = editor(@starter, on.change: @show.seek(0))
+  live exam = examiner(puzzle, @book.spell)
+  live trial = @exam.trials[@exam.watched]
+  live parade = Parade(@exam.reader.read_aloud(@book.spell), @trial.start)
   live show = player(@parade)
 
-  fn watch(voice: Reader) {
-    @reader = voice
-    @show.seek(0)
+  fn cast() {
+    @exam.judge_spell()
+    replay()
   }
 
-  fn cast() {
+  fn replay() {
     @show.seek(0)
     @show.play()
+    Window.scroll_into_view("theater")
   }
 
   <Workshop editor={@book} kinds={@kinds} on.cast={cast()}>
     <title>"{puzzle.title} · Too Many Ducks"</title>
     <div class="desk">
-      <section class="brief paper">
-        <h1>{puzzle.title}</h1>
-        <p>{puzzles.request(puzzle)}</p>
-      </section>
+      <Brief puzzle={puzzle}/>
       <Spellbook
         editor={@book}
         kinds={@kinds}
-        reader={@reader}
+        reader={@exam.reader}
         due={@parade.moves.get(@show.step)?.charm}
         on.cast={cast()}
       >
-        <button
-          class="ghost small"
-          on.click={@book.apply(:replace(notation.spell(puzzle.starter)))}
-        >
-          "Start over"
-        </button>
+        <button class="ghost small" on.click={@book.apply(:replace(@starter))}>"Start over"</button>
       </Spellbook>
     </div>
     <div class="yard">
@@ -60,9 +52,19 @@ pub view PuzzleScreen(puzzle: Puzzle) {
         written={@book.spell}
         wanted={@trial.wanted}
         player={@show}
-        voices={@voices}
-        reader={@reader}
-        on.choose={watch(value)}
+        voices={@exam.voices}
+        reader={@exam.reader}
+        on.choose={
+          @exam.choose_reader(value)
+          @show.seek(0)
+        }
+      />
+      <TrialList
+        exam={@exam}
+        on.choose={
+          @exam.choose_trial(value)
+          replay()
+        }
       />
     </div>
   </Workshop>

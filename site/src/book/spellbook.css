@@ -1,7 +1,7 @@
 .spellbook { display: flex; flex-direction: column; padding: 0; container-type: inline-size }
 
 header { display: flex; align-items: center; padding: 0.6rem 0.7rem 0.2rem 1.1rem }
-h2 { margin: 0 auto 0 0; font-size: 1.1rem }
+h2 { margin: 0 auto 0 0; font: 700 1.15rem var(--font-heading) }
 
 .charms { gap: 0; margin: 0; padding: 0 0.4rem }
 .charms > :global(li) { gap: 0; padding: 0; border: 0; background: none; box-shadow: none }
@@ -47,11 +47,11 @@ h2 { margin: 0 auto 0 0; font-size: 1.1rem }
   position: absolute;
   z-index: 1;
   top: -0.5rem;
-  right: -0.1rem;
+  left: -0.15rem;
   display: flex;
   padding: 1px;
   border: 1px solid var(--fail);
-  border-radius: 50% 50% 50% 0;
+  border-radius: 50% 50% 0 50%;
   background: white;
 }
 

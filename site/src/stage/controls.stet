@@ -23,7 +23,7 @@ pub view Controls(player: player) {
       <Icon name={icons.step_back}/>
     </button>
     <button
-      class="icon"
+      class="icon gold"
       aria-label={if player.is_playing { "Pause" } else { "Play" }}
       disabled={player.last_step == 0}
       on.click={if player.is_playing { player.pause() } else { player.play() }}

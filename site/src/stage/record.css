@@ -29,7 +29,7 @@
 .rule { stroke: var(--night); stroke-width: 1; vector-effect: non-scaling-stroke }
 
 /* The needle frames the present step, and dims the steps that are still to come. */
-.chart .needle { left: calc(var(--column) * (var(--step) + 1)); width: auto; background: #2a1f4580 }
+.chart .needle { left: calc(var(--column) * (var(--step) + 1)); width: auto; background: #2a1f4540 }
 
 .needle::before {
   content: "";

@@ -11,7 +11,14 @@ import ./playback { player }
 import ./speech
 
 // `written` is the spell before `reader` got to it.
-pub view Stage(parade: Parade, written: [Charm], reader: Reader, wanted: Row?, player: player) {
+pub view Stage(
+  parade: Parade,
+  written: [Charm],
+  reader: Reader,
+  wanted: Row?,
+  player: player,
+  children: view(),
+) {
   live move = parade.moves.get(player.step)
   live remark = speech.closing_remark(parade, wanted)
   live mood = if @move is none { @remark.mood } else { speech.Mood.calm }
@@ -46,6 +53,7 @@ pub view Stage(parade: Parade, written: [Charm], reader: Reader, wanted: Row?, p
     if wanted is some(row) {
       <p class="request"><span>"Requested"</span><Lineup row={row}/></p>
     }
+    children()
   </div>
 }
 

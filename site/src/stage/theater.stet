@@ -17,6 +17,7 @@ pub view Theater(
   voices: [Reader],
   reader: Reader,
   on.choose: Reader,
+  children: view(),
 ) {
   // The tabs and the slider need the arrow keys, which would otherwise move the spellbook's cursor.
   <section
@@ -40,10 +41,14 @@ pub view Theater(
         </tabs.Tabs>
       </div>
       <tabs.Panel id="voices" class="panel">
-        <Stage parade={parade} written={written} reader={reader} wanted={wanted} player={player}/>
+        <Stage parade={parade} written={written} reader={reader} wanted={wanted} player={player}>
+          children()
+        </Stage>
       </tabs.Panel>
     } else {
-      <Stage parade={parade} written={written} reader={reader} wanted={wanted} player={player}/>
+      <Stage parade={parade} written={written} reader={reader} wanted={wanted} player={player}>
+        children()
+      </Stage>
     }
     <Record parade={parade} player={player}/>
   </section>

@@ -1,0 +1,32 @@
+// What a puzzle asks for, and who will be reading the spell.
+import ./art/people { Portrait }
+import ./rules/puzzles { Puzzle }
+
+pub view Brief(puzzle: Puzzle) {
+  live apprentices = puzzles.readers(puzzle.chapter).filter(reader => reader != :wizard)
+
+  <section class="brief paper">
+    <p class="chapter">"Puzzle {puzzle.number()} · {puzzle.chapter.title}"</p>
+    <h1>{puzzle.title}</h1>
+    <p>{puzzles.request(puzzle)}</p>
+    if not @apprentices.is_empty() {
+      <div class="habits">
+        for reader in @apprentices {
+          <p class="habit">
+            <Portrait reader={reader}/><span><b>{reader.title}</b>" {reader.habit}."</span>
+          </p>
+        }
+        <small>
+          if puzzle.starter != "" {
+            "The wizard left you a spell that only works when he reads it. "
+          }
+          "Yours has to work whoever reads it, the wizard included."
+        </small>
+      </div>
+    }
+    <details>
+      <summary>"Hint"</summary>
+      <p>{puzzles.hint(puzzle)}</p>
+    </details>
+  </section>
+}

@@ -1,0 +1,60 @@
+// Puts a spell to a puzzle's tests, and chooses which reading to put on stage.
+import ./rules/charms { Spell }
+import ./rules/judge { Failure }
+import ./rules/puzzles { Puzzle }
+import ./rules/readers { Reader }
+import ./rules/trials { shown_count, trials_of }
+
+pub type Verdict = uncast | failed(Failure) | passed
+
+pub helper examiner(puzzle: Puzzle, written: Spell) {
+  pub live trials = trials_of(puzzle)
+  pub live voices = puzzles.readers(puzzle.chapter)
+  pub live spell = written
+
+  // The trial and the reader that are on stage.
+  pub var watched: Size = 0
+  pub var reader = @voices[@voices.size - 1]
+
+  // A row from the barn stays out while the spell is being mended.
+  var from_barn: List<Size> = []
+  pub live listed = List.filled_by(shown_count, index => Size(index)) + @from_barn
+
+  // A verdict is kept with the spell that earned it, so it can't be shown for any other.
+  var latest: (Spell, Verdict)? = none
+
+  pub live verdict = if @latest is some((judged, found)) and judged == written {
+    found
+  } else {
+    Verdict.uncast
+  }
+
+  // If the spell fails, this puts a failure on stage. The one that's there already is preferred.
+  pub fn judge_spell() {
+    first = judge.first_failure(written, @voices, @trials) else {
+      @latest = (written, :passed)
+      return
+    }
+
+    if passes_on_stage() {
+      @watched = first.trial
+      @reader = first.reader
+    }
+
+    if @watched >= shown_count { @from_barn = [@watched] }
+    @latest = (written, :failed(Failure { trial: @watched, reader: @reader }))
+  }
+
+  pub fn choose_reader(voice: Reader) { @reader = voice }
+
+  // Someone who picks a row that's marked as failing wants to see it fail.
+  pub fn choose_trial(index: Size) {
+    @watched = index
+    if @verdict == :uncast or not passes_on_stage() { return }
+    if judge.first_failure(written, @voices, [@trials[index]]) is some(failure) {
+      @reader = failure.reader
+    }
+  }
+
+  fn passes_on_stage() -> Bool { judge.passes(written, @reader, @trials[@watched]) }
+}

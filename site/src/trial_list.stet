@@ -1,0 +1,78 @@
+// A puzzle's tests, and how the spell did on them.
+import icons { Icon }
+import ./art/creatures { Lineup }
+import ./art/people { Portrait }
+import ./examining { examiner }
+import ./rules/judge { Failure }
+import ./rules/readers { Reader }
+import ./rules/trials { shown_count }
+
+pub view TrialList(exam: examiner, on.choose: Size) {
+  live status = match exam.verdict {
+    :uncast => "The spell has to work on these {shown_count} rows, and on {exam.trials.size - shown_count} more in the barn."
+    :failed(failure) => failure_text(failure)
+    :passed => "All {exam.trials.size} rows came out right{if exam.voices.size > 1 { ", whoever read the spell" } else { "" }}."
+  }
+
+  <section class="trials paper" aria-label="Tests">
+    <header>
+      <h2>"Tests"</h2>
+      <p
+        role="status"
+        class.failed={exam.verdict is :failed(_)}
+        class.passed={exam.verdict == :passed}
+      >
+        {@status}
+      </p>
+    </header>
+    <ul>
+      for index in exam.listed {
+        <li>
+          <button
+            class="plain trial"
+            aria-pressed={index == exam.watched}
+            on.click={on.choose(index)}
+          >
+            <span class="label">
+              if index < shown_count { {index + 1} } else { "Barn" }
+            </span>
+            <span class="rows">
+              <Lineup row={exam.trials[index].start}/>
+              <Icon name={icons.arrow_right}/>
+              <Lineup row={exam.trials[index].wanted}/>
+            </span>
+            if exam.verdict != :uncast {
+              <span class="marks">
+                for voice in exam.voices {
+                  <Mark
+                    reader={voice}
+                    is_pass={judge.passes(exam.spell, voice, exam.trials[index])}
+                    is_named={exam.voices.size > 1}
+                  />
+                }
+              </span>
+            }
+          </button>
+        </li>
+      }
+    </ul>
+  </section>
+}
+
+fn failure_text(failure: Failure) -> Text {
+  row = if failure.trial < shown_count { "row {failure.trial + 1}" } else { "a row from the barn" }
+  if failure.reader == :wizard { return "Not yet. The spell goes wrong on {row}." }
+  "Not yet. The spell goes wrong on {row} when {failure.reader.title} reads it."
+}
+
+view Mark(reader: Reader, is_pass: Bool, is_named: Bool) {
+  <span
+    class="mark"
+    class.pass={is_pass}
+    role="img"
+    aria-label="{reader.title} {if is_pass { "passes" } else { "fails" }}"
+  >
+    if is_named { <Portrait reader={reader}/> }
+    <Icon name={if is_pass { icons.check } else { icons.x }}/>
+  </span>
+}
