@@ -50,6 +50,11 @@ body {
 .gold { border-color: transparent; background: var(--gold); color: var(--ink); font-weight: 700 }
 .gold:hover { background: #ffdf7a }
 
+/* A dialog that's dressed as a scroll. */
+dialog.scroll { background: var(--paper); color: var(--ink) }
+dialog.scroll > header { display: flex; align-items: center; justify-content: space-between }
+dialog.scroll h2 { margin: 0; font: 700 1.5rem var(--font-heading) }
+
 /* The desk, where a spell is written, is beside the yard, where it's tried. */
 .workshop { display: grid; grid-template-columns: 27rem minmax(0, 1fr); gap: 0.9rem; outline: none }
 .desk, .yard { display: flex; flex-direction: column; gap: 0.9rem }

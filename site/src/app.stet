@@ -1,14 +1,18 @@
 // The page's addresses, and the frame round every screen.
+import router
 import widgets/toasts
 import widgets/tooltips
 import ./art/creatures { Token }
+import ./puzzle_menu { PuzzleMenu }
 import ./puzzle_screen { PuzzleScreen }
 import ./rules/puzzles { Puzzle }
+import ./saved
 
 view Layout(children: view()) {
   <div class="site light">
     <header class="masthead dark">
       <a class="logo" href="/"><Token animal={:duck}/>"Too Many Ducks"</a>
+      <PuzzleMenu/>
     </header>
     children()
     <toasts.ToastList/>
@@ -16,7 +20,14 @@ view Layout(children: view()) {
   </div>
 }
 
-view Home() at "/" in Layout { <PuzzleScreen puzzle={:hens}/> }
+view Home() at "/" in Layout {
+  task resume {
+    puzzle = saved.current.first_unsolved() else Puzzle.all[0]
+    router.replace("/puzzles/{puzzle.name}")
+  }
+
+  <title>"Too Many Ducks"</title>
+}
 
 view Play(puzzle: Puzzle) at "/puzzles/{puzzle}" in Layout { <PuzzleScreen puzzle={puzzle}/> }
 

@@ -4,25 +4,35 @@ import ./book/spellbook { Spellbook }
 import ./brief { Brief }
 import ./examining { examiner }
 import ./rules/animals
+import ./rules/charms { Spell }
 import ./rules/notation
 import ./rules/parade { Parade }
+import ./rules/progress
 import ./rules/puzzles { Puzzle }
+import ./saved
 import ./stage/playback { player }
 import ./stage/theater { Theater }
 import ./trial_list { TrialList }
+import ./victory { Victory }
 import ./workshop { Workshop }
 
 pub view PuzzleScreen(puzzle: Puzzle) {
   live kinds = animals.row(puzzle.tray)
   live starter = notation.spell(puzzle.starter)
-  live book = editor(@starter, on.change: @show.seek(0))
+  live book = editor(saved.current.spell(puzzle), on.change: keep(value))
   live exam = examiner(puzzle, @book.spell)
   live trial = @exam.trials[@exam.watched]
   live parade = Parade(@exam.reader.read_aloud(@book.spell), @trial.start)
   live show = player(@parade)
 
+  fn keep(spell: Spell) {
+    saved.keep_spell(puzzle, spell)
+    @show.seek(0)
+  }
+
   fn cast() {
     @exam.judge_spell()
+    if @exam.verdict == :passed { saved.record_win(puzzle, @book.spell) }
     replay()
   }
 
@@ -58,7 +68,11 @@ pub view PuzzleScreen(puzzle: Puzzle) {
           @exam.choose_reader(value)
           @show.seek(0)
         }
-      />
+      >
+        if @exam.verdict == :passed and not @show.is_playing {
+          <Victory puzzle={puzzle} charm_count={progress.count_charms(@book.spell)}/>
+        }
+      </Theater>
       <TrialList
         exam={@exam}
         on.choose={

@@ -1,0 +1,36 @@
+.tally { color: var(--gold); font-variant-numeric: tabular-nums }
+
+.menu { width: min(46rem, 94vw); max-width: none }
+
+section { display: grid; gap: 0.4rem; margin: 0 }
+.story { --portrait-size: 2.4rem; display: flex; align-items: center; gap: 0.6rem }
+h3 { margin: 0; font: 700 1.05rem var(--font-heading) }
+.story p { margin: 0; font-size: 0.85rem }
+
+ul {
+  display: grid;
+  grid-template-columns: repeat(auto-fill, minmax(12.5rem, 1fr));
+  gap: 0.35rem;
+  margin: 0;
+  padding: 0;
+  list-style: none;
+}
+
+li { margin: 0 }
+
+a {
+  display: flex;
+  align-items: center;
+  gap: 0.5rem;
+  height: 2.4rem;
+  padding-inline: 0.7rem;
+  border-radius: 0.6rem;
+  background: var(--paper-shade);
+  color: var(--ink);
+  font-size: 1.3rem;
+  text-decoration: none;
+}
+
+a:hover { background: #ffe9a0 }
+a b { font: 700 0.95rem var(--font-heading) }
+a span { flex: 1; font-size: 0.9rem }

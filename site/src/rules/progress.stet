@@ -1,0 +1,52 @@
+// What a player has written and won. It's saved in the browser, under the puzzles' names.
+import json { Json }
+import ./charms { Charm, Spell }
+import ./notation
+import ./puzzles { Puzzle }
+
+pub type Progress { spells: Map<Text, Text> = Map(), fewest_charms: Map<Text, Int> = Map() }
+pub Progress is Json
+
+// Gold is for a spell that's no longer than par.
+pub type Rosette = blue | gold
+
+pub fn Progress.new() -> Progress { Progress {} }
+
+// The spell as it was left, or else the puzzle's starter.
+pub fn Progress.spell(self, puzzle: Puzzle) -> Spell {
+  saved = @spells.get(puzzle.name) else puzzle.starter
+  notation.parse(saved) else notation.spell(puzzle.starter)
+}
+
+pub fn Progress.keep_spell(edit self, puzzle: Puzzle, spell: [Charm]) {
+  @spells[puzzle.name] = notation.write(spell)
+}
+
+// The fewest charms that the puzzle has been solved in.
+pub fn Progress.best(self, puzzle: Puzzle) -> Int? { @fewest_charms.get(puzzle.name) }
+
+pub fn Progress.record_win(edit self, puzzle: Puzzle, charm_count: Int) {
+  claim @best(puzzle) == min(charm_count, old @best(puzzle) else charm_count)
+
+  // No win, on this puzzle or another, is ever lost or made worse.
+  claim every name, count in old @fewest_charms {
+    @fewest_charms.get(name) is some(now) and now <= count
+  }
+
+  @fewest_charms[puzzle.name] = min(charm_count, @best(puzzle) else charm_count)
+}
+
+pub fn Progress.rosette(self, puzzle: Puzzle) -> Rosette? { rosette_for(puzzle, try @best(puzzle)) }
+
+pub fn rosette_for(puzzle: Puzzle, charm_count: Int) -> Rosette {
+  if charm_count <= puzzle.par { :gold } else { :blue }
+}
+
+pub fn Progress.solved_count(self) -> Int { Puzzle.all.count(puzzle => @best(puzzle) is not none) }
+
+pub fn Progress.first_unsolved(self) -> Puzzle? {
+  Puzzle.all.first_where(puzzle => @best(puzzle) is none)
+}
+
+// Unfinished charms do nothing, so they aren't counted.
+pub fn count_charms(spell: [Charm]) -> Int { spell.count(charm => not charm.find.is_empty()) }

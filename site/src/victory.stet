@@ -1,0 +1,36 @@
+// The banner for a spell that has passed.
+import icons { Icon }
+import ./art/prizes { Prize }
+import ./rules/progress
+import ./rules/puzzles { Puzzle }
+import ./saved
+
+pub view Victory(puzzle: Puzzle, charm_count: Int) {
+  live onward = puzzle.next() else saved.current.first_unsolved()
+
+  <div class="victory">
+    <span class="prize"><Prize rosette={progress.rosette_for(puzzle, charm_count)}/></span>
+    <p>
+      <b>
+        if @onward is none { "Best in show! Every puzzle is solved." } else { "The spell holds!" }
+      </b>
+      <span>
+        "{charm_count.with_noun("charm", "charms")}. {against_par(charm_count, puzzle.par)}"
+      </span>
+    </p>
+    if @onward is some(next) {
+      <a class="button gold" href="/puzzles/{next.name}">
+        "Next puzzle"<Icon name={icons.arrow_right}/>
+      </a>
+    }
+  </div>
+}
+
+fn against_par(charm_count: Int, par: Int) -> Text {
+  if charm_count > par { return "Do it in {par} for a gold rosette." }
+  if charm_count == par {
+    "That’s as short as the wizard’s own."
+  } else {
+    "That beats the wizard’s {par}!"
+  }
+}

@@ -1,0 +1,97 @@
+import test_tabs { BrowserTab, css, open_tab, wait }
+import ./helpers { book, status, write }
+import ./rules/puzzles { Puzzle }
+import ./rules/solutions { solution }
+
+with test_tabs
+
+fn cast(tab: BrowserTab, spell: Str) {
+  write(tab, spell)
+  tab.click("Cast the spell")
+  tab.click("Skip to the end")
+}
+
+fn banner(tab: BrowserTab) -> List<Text> { tab.texts(css(".victory p > *")) }
+
+fn tally(tab: BrowserTab) -> Text { tab.texts(css(".tally")).join("") }
+
+test "the whole game can be played through, from one puzzle to the next" {
+  set_time_limit(120s)
+  tab = open_tab("/")
+  for puzzle in Puzzle.all {
+    expect tab.texts(css("h1")) == [puzzle.title]
+    cast(tab, solution(puzzle))
+    expect tally(tab) == "{puzzle.number()}/16"
+    if puzzle.next() is not none { tab.click("Next puzzle") }
+  }
+
+  expect banner(tab)
+    == ["Best in show! Every puzzle is solved.", "9 charms. That’s as short as the wizard’s own."]
+  tab.click("Puzzles")
+  expect tab.count(css("dialog [aria-label='gold rosette']")) == 16
+}
+
+test "a failed spell wins nothing" {
+  tab = open_tab("/")
+  cast(tab, "pp-.h-d")
+  expect banner(tab) == [] and tally(tab) == "0/16"
+}
+
+test "a long spell wins blue, a short one gold, and blank charms don't count" {
+  tab = open_tab("/")
+  cast(tab, "hh-dd.h-d")
+  expect banner(tab) == ["The spell holds!", "2 charms. Do it in 1 for a gold rosette."]
+  expect tab.count(css(".victory [aria-label='blue rosette']")) == 1
+  cast(tab, "h-d.-p")
+  expect banner(tab) == ["The spell holds!", "1 charm. That’s as short as the wizard’s own."]
+
+  cast(tab, "hh-dd.h-d")
+  tab.click("Puzzles")
+  expect tab.count(css("dialog a[href$=hens] [aria-label='gold rosette']")) == 1
+}
+
+test "the banner waits for the parade, but leaving early doesn't lose the win" {
+  tab = open_tab("/")
+  write(tab, "h-d")
+  tab.click("Cast the spell")
+  expect banner(tab) == []
+  tab.visit("/")
+  expect tab.texts(css("h1")) == ["Too many ducks"] and tally(tab) == "1/16"
+}
+
+test "each puzzle keeps its own half-written spell, through a reload" {
+  tab = open_tab("/")
+  write(tab, "hp-.-d")
+  tab.click("Puzzles")
+  tab.click(css("dialog a[href$=moose]"))
+  expect tab.count(css("dialog")) == 0
+  expect book(tab) == ["moose → 3 geese", "goose → 2 ducks"] and tab.is_disabled("Undo")
+  tab.back()
+  tab.reload()
+  expect book(tab) == ["hen, pig → nobody", "nobody → duck"]
+}
+
+test "two tabs both keep their wins" {
+  first = open_tab("/puzzles/hens")
+  second = open_tab("/puzzles/ducks")
+  write(first, "h-d")
+  write(second, "dd-d")
+  first.click("Cast the spell")
+  second.click("Cast the spell")
+  wait(1s)
+  expect tally(first) == "2/16" and tally(second) == "2/16"
+}
+
+test "damaged storage gives a fresh game" {
+  tab = open_tab("/")
+  tab.store(:local, "progress", "[not json")
+  tab.reload()
+  cast(tab, "h-d")
+  expect status(tab) == "All 121 rows came out right." and tally(tab) == "1/16"
+}
+
+test "an unknown address leads back to the game" {
+  tab = open_tab("/puzzles/llama")
+  tab.click("Go back to the farm")
+  expect tab.texts(css("h1")) == ["No more hens"]
+}
