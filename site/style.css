@@ -18,7 +18,10 @@
   --font-heading: "Iowan Old Style", "Palatino Linotype", Palatino, Georgia, serif;
 }
 
+html { background: var(--night) }
+
 body {
+  min-height: 100dvh;
   color: var(--ink);
   background: radial-gradient(90rem 40rem at 70% 0, #46346f, transparent) no-repeat var(--night);
 }
@@ -71,4 +74,5 @@ dialog.scroll h2 { margin: 0; font: 700 1.5rem var(--font-heading) }
   .workshop { grid-template-columns: minmax(0, 1fr); gap: 0.6rem }
   .desk, .yard { display: contents }
   .spellbook { order: 1 }
+  .trials { order: 2 }
 }

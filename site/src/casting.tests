@@ -85,3 +85,9 @@ test "casting twice doesn't double the pace" {
   wait(1100ms)
   expect field(tab) == "4 moose"
 }
+
+test "a short run is drawn animal by animal, and a long one with its number" {
+  tab = open_tab("/puzzles/moose")
+  expect tab.count(css(".trials li:nth-child(2) [data-animal=duck]")) == 6
+  expect tab.texts(css(".trials .lineup b")) == ["12×", "18×", "24×"]
+}

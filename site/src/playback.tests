@@ -57,7 +57,7 @@ test "playing from the end starts over" {
 test "the record counts the steps and the animals, and winds to any step" {
   tab = open_explosion()
   expect tab.texts(css(".figures > *")) == ["Step 0 of 60", "2 animals, peak 122"]
-  expect tab.attribute(css(".chart svg"), "viewBox") == "0 0 610 122"
+  expect tab.attribute(css(".chart svg"), "viewBox") == "-0.5 0 610 122"
   tab.type("Step", "25")
   expect tab.texts(css(".figures > *")) == ["Step 25 of 60", "52 animals, peak 122"]
   expect field(tab) == "52 moose" and tab.count(css(".actor")) == 52

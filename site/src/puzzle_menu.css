@@ -2,7 +2,7 @@
 
 .menu { width: min(46rem, 94vw); max-width: none }
 
-section { display: grid; gap: 0.4rem; margin: 0 }
+section { display: grid; gap: 0.4rem; margin: 0.9rem 0 0 }
 .story { --portrait-size: 2.4rem; display: flex; align-items: center; gap: 0.6rem }
 h3 { margin: 0; font: 700 1.05rem var(--font-heading) }
 .story p { margin: 0; font-size: 0.85rem }

@@ -25,5 +25,5 @@
   vertical-align: middle;
 }
 
-.long .token { margin-inline-end: calc(var(--token-size, 2rem) * -0.3) }
+.lineup b { padding-inline: 0.2rem 0.1rem; font-size: 1.1em }
 .lineup em { padding-inline: 0.2rem; opacity: 0.75 }

@@ -35,9 +35,17 @@ pub view Token(animal: Animal, ...svg) {
   </svg>
 }
 
+// A run that's too long to count at a glance is drawn once, with its number.
 pub view Lineup(row: [Animal]) {
-  <span class="lineup" class.long={row.size > 9} role="img" aria-label={animals.describe(row)}>
-    for i, animal in row key i { <Token animal={animal}/> }
+  <span class="lineup" role="img" aria-label={animals.describe(row)}>
+    for run in animals.runs(row) key run.from {
+      if run.size > 6 {
+        <b>"{run.size}×"</b>
+        <Token animal={run.animal}/>
+      } else {
+        for _ in 0..run.size { <Token animal={run.animal}/> }
+      }
+    }
     if row.is_empty() { <em>"nobody"</em> }
   </span>
 }

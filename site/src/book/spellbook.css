@@ -57,13 +57,11 @@ h2 { margin: 0 auto 0 0; font: 700 1.15rem var(--font-heading) }
 
 .add { align-self: flex-start; margin: 0.2rem 0.7rem 0.5rem }
 
+.rules { margin: auto 1.1rem 0.7rem; color: #75664f; font: italic 0.98rem / 1.35 var(--font-heading) }
+
 footer {
-  position: sticky;
-  z-index: 2;
-  bottom: 0;
   display: grid;
   gap: 0.6rem;
-  margin-top: auto;
   padding: 0.6rem 1rem 0.9rem;
   border-top: 1px solid var(--paper-edge);
   border-radius: 0 0 1rem 1rem;
@@ -72,3 +70,9 @@ footer {
 
 .prompt { margin: 0; font-size: 0.82rem }
 .cast { font-weight: 700 }
+
+/* Beside the stage, the tray stays in reach below a long spell. */
+@media (width >= 60rem) and (height >= 36rem) {
+  footer { position: sticky; z-index: 2; bottom: 0 }
+  .slot, .add { scroll-margin-bottom: 12rem }
+}

@@ -70,6 +70,10 @@ pub view Spellbook(
       <Icon name={icons.plus}/>
       "Add a charm"
     </button>
+    <p class="rules">
+      "Each step uses the first charm that applies, at its leftmost match. "
+      "The spell stops when none applies."
+    </p>
     <footer>
       <p class="prompt">{prompt(editor.draft.cursor)}</p>
       <Tray

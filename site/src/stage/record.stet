@@ -37,7 +37,8 @@ view Columns(parade: Parade) {
   live width = parade.rows.size * column_width
   live height = chart.height(parade)
 
-  <svg viewBox="0 0 {@width} {@height}" preserveAspectRatio="none" aria-hidden="true">
+  // The picture starts half a gap early, which centers each column under the needle.
+  <svg viewBox="-0.5 0 {@width} {@height}" preserveAspectRatio="none" aria-hidden="true">
     for kind in Animal.all {
       <path data-animal={kind.name} fill={creatures.color(kind)} d={chart.outline(parade, kind)}/>
     }

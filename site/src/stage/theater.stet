@@ -28,6 +28,7 @@ pub view Theater(
   >
     if voices.size > 1 {
       <div class="voices dark">
+        <small class="wide-only">"Read by"</small>
         <tabs.Tabs
           id="voices"
           aria-label="Reader"
