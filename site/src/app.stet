@@ -1,11 +1,15 @@
 // The page's addresses, and the frame round every screen.
+import icons { Icon }
 import router
 import widgets/toasts
 import widgets/tooltips
 import ./art/creatures { Token }
+import ./field/curiosities { Curiosity }
+import ./field/field_screen { FieldScreen }
 import ./puzzle_menu { PuzzleMenu }
 import ./puzzle_screen { PuzzleScreen }
 import ./rules/puzzles { Puzzle }
+import ./rules/readers { Reader }
 import ./saved
 
 view Layout(children: view()) {
@@ -13,6 +17,9 @@ view Layout(children: view()) {
     <header class="masthead dark">
       <a class="logo" href="/"><Token animal={:duck}/>"Too Many Ducks"</a>
       <PuzzleMenu/>
+      <a class="button ghost" href="/field" aria-label="Open field">
+        <Icon name={icons.fence}/><span class="wide-only">"Open field"</span>
+      </a>
     </header>
     children()
     <toasts.ToastList/>
@@ -30,6 +37,14 @@ view Home() at "/" in Layout {
 }
 
 view Play(puzzle: Puzzle) at "/puzzles/{puzzle}" in Layout { <PuzzleScreen puzzle={puzzle}/> }
+
+view Field(
+  edit spell: Text = Curiosity.fibonacci.spell,
+  edit row: Text = Curiosity.fibonacci.start,
+  edit reader: Reader = :wizard,
+) at "/field" in Layout {
+  <FieldScreen spell={edit @spell} row={edit @row} reader={edit @reader}/>
+}
 
 view NotFound() at else in Layout {
   <title>"Too Many Ducks"</title>

@@ -1,0 +1,66 @@
+import test_tabs { css, open_tab, wait }
+import ./helpers { book, field, headline, write }
+
+with test_tabs
+
+test "any spell can be cast on a row of one's own, by any reader" {
+  tab = open_tab("/")
+  tab.click("Open field")
+  tab.click("Empty the row")
+  expect field(tab) == "nobody" and tab.is_disabled("Erase from the row")
+  for name in ["cat", "rat", "pig"] { tab.click("Add {name} to the row") }
+  tab.click("Erase from the row")
+  write(tab, "c-dd")
+  tab.click("Marigold")
+  tab.click("Cast the spell")
+  wait(3s)
+  expect field(tab) == "cat, 2 ducks" and headline(tab) == "All quiet."
+}
+
+test "a copied link brings back the spell, the row and the reader" {
+  tab = open_tab("/field?row=gd")
+  write(tab, "d-g.m-")
+  tab.click("Pip")
+  tab.click("Copy link")
+  link = tab.copied() else panic("nothing was copied")
+  (_, some(query)) = link.cut('?') else panic("the link has no query")
+
+  friend = open_tab("/field?{query}", browser: "friend")
+  expect book(friend) == ["duck → goose", "moose → nobody"] and field(friend) == "goose, duck"
+  expect friend.is_visible("Pip reads charm 1")
+}
+
+test "a cleared book and an empty row stay that way after a reload" {
+  tab = open_tab("/field")
+  tab.click("Clear")
+  tab.click("Empty the row")
+  wait(1s)
+  tab.reload()
+  expect book(tab) == ["nobody → nobody"] and field(tab) == "nobody"
+}
+
+test "a damaged or oversized link still opens" {
+  tab = open_tab("/field?spell={each("d-x", "ddddd-")}&row={"d".repeat(500)}")
+  expect book(tab) == ["nobody → nobody"] and field(tab) == "20 ducks"
+  tab.click("Add hen to the row")
+  expect tab.is_visible("The starting row holds 20 animals at most.") and field(tab) == "20 ducks"
+}
+
+test "borrowing a spell stops the parade, and can be undone" {
+  tab = open_tab("/field?spell=d-dd&row=d")
+  tab.click("Cast the spell")
+  wait(2s)
+  tab.click("Six geese a-doubling")
+  wait(2s)
+  expect field(tab) == "6 geese, duck" and book(tab).size == 2
+  tab.click("Undo")
+  expect book(tab) == ["duck → 2 ducks"]
+}
+
+test "the book follows the address when that's changed from outside" {
+  tab = open_tab("/field?spell=d-h&row=d")
+  tab.click("Open field")
+  expect book(tab).size == 6
+  tab.back()
+  expect book(tab) == ["duck → hen"] and field(tab) == "duck"
+}

@@ -1,0 +1,1 @@
+.shelf { --gap: 0.3rem }

@@ -1,0 +1,95 @@
+// The open field: any spell, on any row, with any reader. All three are kept in the address.
+import browser
+import widgets/toasts
+import ../book/editing { editor }
+import ../book/spellbook { Spellbook }
+import ../rules/animals { Animal, Row }
+import ../rules/notation
+import ../rules/parade { Parade }
+import ../rules/readers { Reader }
+import ../stage/playback { player }
+import ../stage/theater { Theater }
+import ../workshop { Workshop }
+import ./curiosities { Curiosity }
+import ./starting_row { StartingRow, max_start }
+
+pub view FieldScreen(edit spell: Text, edit row: Text, edit reader: Reader) {
+  live book = editor(notation.parse(@spell) else [], on.change: @spell = notation.write(value))
+  live start = read_start(@row)
+  live parade = Parade(@reader.read_aloud(@book.spell), @start)
+  live show = player(@parade)
+
+  // The address can also change from outside, by a link or by Back.
+  task follow_address {
+    restart on @spell, @row, @reader
+
+    if notation.write(@book.spell) != @spell {
+      @book.apply(:replace(notation.parse(@spell) else []))
+    }
+
+    @show.seek(0)
+  }
+
+  fn cast() {
+    @show.seek(0)
+    @show.play()
+    Window.scroll_into_view("theater")
+  }
+
+  fn load(curiosity: Curiosity) {
+    @book.apply(:replace(notation.spell(curiosity.spell)))
+    @row = curiosity.start
+  }
+
+  <Workshop editor={@book} kinds={Animal.all} on.cast={cast()}>
+    <title>"The open field · Too Many Ducks"</title>
+    <div class="desk">
+      <section class="brief paper">
+        <h1>"The open field"</h1>
+        <p>"No requests and no tests. Write what you like, or borrow from the wizard’s shelf."</p>
+        <div class="row shelf">
+          for curiosity in Curiosity.all {
+            <button class="small" on.click={load(curiosity)}>{curiosity.title}</button>
+          }
+        </div>
+      </section>
+      <Spellbook
+        editor={@book}
+        kinds={Animal.all}
+        reader={@reader}
+        due={@parade.moves.get(@show.step)?.charm}
+        on.cast={cast()}
+      >
+        <button class="ghost small" on.click={@book.apply(:replace([]))}>"Clear"</button>
+        <button class="ghost small" on.click={await copy_link()}>"Copy link"</button>
+      </Spellbook>
+    </div>
+    <div class="yard">
+      <Theater
+        parade={@parade}
+        written={@book.spell}
+        wanted={none}
+        player={@show}
+        voices={Reader.all}
+        reader={@reader}
+        on.choose={@reader = value}
+      />
+      <StartingRow row={@start} on.change={@row = animals.letters(value)}/>
+    </div>
+  </Workshop>
+}
+
+// A link may have been mistyped, or made by hand with a huge row.
+fn read_start(letters: Str) -> Row {
+  var start = animals.parse_row(letters) else []
+  start.truncate(max_start)
+  start
+}
+
+fn copy_link() {
+  if await Clipboard.write("{window.location.href}") {
+    toasts.show("Copied a link to this spell.", kind: :success)
+  } else {
+    toasts.show("This browser wouldn’t copy it. Share the page’s address instead.", kind: :error)
+  }
+}
