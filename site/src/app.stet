@@ -11,6 +11,10 @@ import ./puzzle_screen { PuzzleScreen }
 import ./rules/puzzles { Puzzle }
 import ./rules/readers { Reader }
 import ./saved
+import ./sound { SoundSwitch }
+import ./speaker { BrowserSpeaker, Speaker }
+
+with Speaker = BrowserSpeaker {}
 
 view Layout(children: view()) {
   <div class="site light">
@@ -20,6 +24,7 @@ view Layout(children: view()) {
       <a class="button ghost" href="/field" aria-label="Open field">
         <Icon name={icons.fence}/><span class="wide-only">"Open field"</span>
       </a>
+      <SoundSwitch/>
     </header>
     children()
     <toasts.ToastList/>

@@ -1,7 +1,8 @@
 import test_tabs { css, open_tab, wait }
-import ./helpers { field, headline, marks, status, trial_rows, write }
+import ./helpers { SilentSpeaker, field, headline, marks, status, trial_rows, write }
+import ./speaker { Speaker }
 
-with test_tabs
+with test_tabs, Speaker = SilentSpeaker {}
 
 test "the tests show their rows, and have no marks until the spell is cast" {
   tab = open_tab("/puzzles/doubling")

@@ -1,5 +1,14 @@
 // Ways for a page test to read the page.
 import test_tabs { BrowserTab, css }
+import ./speaker { Speaker, Tone }
+
+// This keeps a test out of Chromium, which real sound would need.
+pub data SilentSpeaker { has_voice: Bool = true }
+
+pub SilentSpeaker is Speaker {
+  fn play(self, _tone: Tone) {}
+  fn speak(self, _words: Str, _pitch: F64) -> Bool { @has_voice }
+}
 
 pub fn field(tab: BrowserTab) -> Text {
   label = tab.attribute(css("svg.field"), "aria-label") else panic("the field has no label")

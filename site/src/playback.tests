@@ -1,7 +1,8 @@
 import test_tabs { BrowserTab, css, open_tab, wait }
-import ./helpers { field, headline }
+import ./helpers { SilentSpeaker, field, headline }
+import ./speaker { Speaker }
 
-with test_tabs
+with test_tabs, Speaker = SilentSpeaker {}
 
 // Pip reads "moose becomes three geese" as "moose becomes three moose".
 fn open_explosion() -> BrowserTab { open_tab("/puzzles/moose") }

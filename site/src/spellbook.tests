@@ -1,7 +1,8 @@
 import test_tabs { css, open_tab, wait }
-import ./helpers { book, field, headline, write }
+import ./helpers { SilentSpeaker, book, field, headline, write }
+import ./speaker { Speaker }
 
-with test_tabs
+with test_tabs, Speaker = SilentSpeaker {}
 
 test "a charm is written by clicking, and then cast" {
   tab = open_tab("/")

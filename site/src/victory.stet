@@ -4,9 +4,12 @@ import ./art/prizes { Prize }
 import ./rules/progress
 import ./rules/puzzles { Puzzle }
 import ./saved
+import ./sound
 
 pub view Victory(puzzle: Puzzle, charm_count: Int) {
   live onward = puzzle.next() else saved.current.first_unsolved()
+
+  task celebrate { sound.fanfare() }
 
   <div class="victory">
     <span class="prize"><Prize rosette={progress.rosette_for(puzzle, charm_count)}/></span>

@@ -1,9 +1,10 @@
 import test_tabs { BrowserTab, css, open_tab, wait }
-import ./helpers { book, status, write }
+import ./helpers { SilentSpeaker, book, status, write }
 import ./rules/puzzles { Puzzle }
 import ./rules/solutions { solution }
+import ./speaker { Speaker }
 
-with test_tabs
+with test_tabs, Speaker = SilentSpeaker {}
 
 fn cast(tab: BrowserTab, spell: Str) {
   write(tab, spell)

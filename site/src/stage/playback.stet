@@ -1,5 +1,6 @@
 // Plays a parade, and winds it back and forth.
 import ../rules/parade { Parade }
+import ../sound
 
 pub helper player(parade: Parade) {
   var position = 0
@@ -29,6 +30,7 @@ pub helper player(parade: Parade) {
 
     while not @is_over {
       await sleep(@beat)
+      if parade.moves.get(@step) is some(move) { sound.announce(parade.spell[move.charm].make) }
       @position = @step + 1
     }
   }

@@ -53,6 +53,9 @@
 
 .bubble small { color: #64566a; font-size: 0.85rem; line-height: 1.3 }
 
+.caption { display: flex; flex-wrap: wrap; align-items: center; justify-content: space-between; gap: 0 0.8rem }
+.caption button { display: flex; align-items: center; gap: 0.25rem; font-size: 0.8rem }
+
 .bubble strong,
 .incantation {
   margin: 0;

@@ -1,4 +1,6 @@
 // The farmyard, where a reader says each charm and the animals obey.
+import icons { Icon }
+import widgets/toasts
 import ../art/creatures { Creature, Lineup }
 import ../art/farm { Farm }
 import ../art/people { Figure }
@@ -6,6 +8,7 @@ import ../rules/animals { Row }
 import ../rules/charms { Charm }
 import ../rules/parade { Parade }
 import ../rules/readers { Reader }
+import ../sound
 import ./choreography { Actor, field_height, field_width }
 import ./playback { player }
 import ./speech
@@ -34,8 +37,12 @@ pub view Stage(
       <Figure class="reader" reader={reader} is_alarmed={@mood == :alarmed}/>
       <div class="bubble" aria-live={if player.is_playing { "off" } else { "polite" }}>
         if @move is some(move) {
-          <small>"{reader.title} reads charm {move.charm + 1}"</small>
-          <Incantation written={written[move.charm]} said={parade.spell[move.charm]}/>
+          <Reading
+            reader={reader}
+            number={move.charm + 1}
+            written={written[move.charm]}
+            said={parade.spell[move.charm]}
+          />
         } else {
           <strong>{@remark.headline}</strong>
           <small>{@remark.detail}</small>
@@ -57,9 +64,21 @@ pub view Stage(
   </div>
 }
 
-view Incantation(written: Charm, said: Charm) {
+view Reading(reader: Reader, number: Int, written: Charm, said: Charm) {
+  live words = speech.incantation(written, said)
+
+  fn speak() {
+    if not sound.speak(reader, @words.map(word => word.text).join(" ")) {
+      toasts.show("This browser can’t read aloud.")
+    }
+  }
+
+  <div class="caption">
+    <small>"{reader.title} reads charm {number}"</small>
+    <button class="link" on.click={speak()}><Icon name={icons.speech}/>"Hear it"</button>
+  </div>
   <p class="incantation">
-    for i, word in speech.incantation(written, said) key i {
+    for i, word in @words key i {
       if i > 0 { " " }
       if word.meant is some(meant) {
         <del>{meant}</del>
