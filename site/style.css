@@ -28,20 +28,6 @@ body {
 
 .site { max-width: 84rem; margin-inline: auto; padding: 0 1rem 1rem; background: none }
 
-.masthead { display: flex; align-items: center; gap: 0.3rem; height: 3.6rem; background: none }
-
-.logo {
-  --token-size: 2.3rem;
-  display: flex;
-  align-items: center;
-  gap: 0.5rem;
-  margin-inline-end: auto;
-  color: var(--gold);
-  font: 700 clamp(1.05rem, 4.5vw, 1.5rem) var(--font-heading);
-  text-decoration: none;
-  white-space: nowrap;
-}
-
 .paper {
   padding: 0.9rem 1.1rem;
   border-radius: 1rem;
@@ -59,7 +45,8 @@ dialog.scroll > header { display: flex; align-items: center; justify-content: sp
 dialog.scroll h2 { margin: 0; font: 700 1.5rem var(--font-heading) }
 
 /* The desk, where a spell is written, is beside the yard, where it's tried. */
-.workshop { display: grid; grid-template-columns: 27rem minmax(0, 1fr); gap: 0.9rem; outline: none }
+.workshop { display: grid; grid-template-columns: 27rem minmax(0, 1fr); gap: 0.9rem }
+.screen { outline: none }
 .desk, .yard { display: flex; flex-direction: column; gap: 0.9rem }
 .yard { align-self: start }
 .spellbook { flex: 1 }

@@ -1,31 +1,20 @@
 // The page's addresses, and the frame round every screen.
-import icons { Icon }
 import router
 import widgets/toasts
 import widgets/tooltips
-import ./art/creatures { Token }
 import ./field/curiosities { Curiosity }
 import ./field/field_screen { FieldScreen }
-import ./puzzle_menu { PuzzleMenu }
+import ./masthead { Masthead }
 import ./puzzle_screen { PuzzleScreen }
 import ./rules/puzzles { Puzzle }
 import ./rules/readers { Reader }
 import ./saved
-import ./sound { SoundSwitch }
 import ./speaker { BrowserSpeaker, Speaker }
 
 with Speaker = BrowserSpeaker {}
 
 view Layout(children: view()) {
   <div class="site light">
-    <header class="masthead dark">
-      <a class="logo" href="/"><Token animal={:duck}/>"Too Many Ducks"</a>
-      <PuzzleMenu/>
-      <a class="button ghost" href="/field" aria-label="Open field">
-        <Icon name={icons.fence}/><span class="wide-only">"Open field"</span>
-      </a>
-      <SoundSwitch/>
-    </header>
     children()
     <toasts.ToastList/>
     <tooltips.Tooltips/>
@@ -53,6 +42,7 @@ view Field(
 
 view NotFound() at else in Layout {
   <title>"Too Many Ducks"</title>
+  <Masthead/>
   <main class="brief paper">
     <h1>"Not enough ducks"</h1>
     <p>"There’s nothing at this address. " <a href="/">"Go back to the farm"</a></p>

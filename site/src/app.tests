@@ -1,5 +1,5 @@
 import test_tabs { css, open_tab }
-import ./helpers { write }
+import ./helpers { book, write }
 
 with test_tabs
 
@@ -15,4 +15,22 @@ test "the busiest puzzle fits a small phone" {
 test "random clicks and keys never break the page" {
   set_time_limit(120s)
   open_tab(each("/", "/puzzles/queue")).run_random_steps(80)
+}
+
+test "the help gives the rules, and the book takes keys again once it's closed" {
+  tab = open_tab("/")
+  tab.click("How to play")
+  expect tab.has_text(css("dialog"), "passes 120 animals, or needs more than 400 steps")
+  tab.press("d")
+  tab.press("escape")
+  tab.press("h")
+  expect tab.count(css("dialog")) == 0 and book(tab) == ["hen → nobody"]
+}
+
+test "the book takes keys as soon as a puzzle is picked from the menu" {
+  tab = open_tab("/")
+  tab.click("Puzzles")
+  tab.click(css("dialog a[href$=sorting]"))
+  tab.press("h")
+  expect book(tab) == ["hen → nobody"]
 }
