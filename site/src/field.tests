@@ -13,6 +13,7 @@ test "any spell can be cast on a row of one's own, by any reader" {
   tab.click("Erase from the row")
   write(tab, "c-dd")
   tab.click("Marigold")
+  expect tab.texts(css(".habit")) == ["Marigold swaps “cat” and “rat”."]
   tab.click("Cast the spell")
   wait(3s)
   expect field(tab) == "cat, 2 ducks" and headline(tab) == "All quiet."

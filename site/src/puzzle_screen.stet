@@ -69,7 +69,7 @@ pub view PuzzleScreen(puzzle: Puzzle) {
           @show.seek(0)
         }
       >
-        if @exam.verdict == :passed and not @show.is_playing {
+        if @exam.verdict == :passed and @show.is_over {
           <Victory puzzle={puzzle} charm_count={progress.count_charms(@book.spell)}/>
         }
       </Theater>

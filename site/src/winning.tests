@@ -55,6 +55,7 @@ test "the banner waits for the parade, but leaving early doesn't lose the win" {
   tab = open_tab("/")
   write(tab, "h-d")
   tab.click("Cast the spell")
+  tab.click("Pause")
   expect banner(tab) == []
   tab.visit("/")
   expect tab.texts(css("h1")) == ["Too many ducks"] and tally(tab) == "1/16"

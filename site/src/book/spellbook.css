@@ -43,7 +43,7 @@ h2 { margin: 0 auto 0 0; font: 700 1.15rem var(--font-heading) }
 .word { position: relative; display: flex }
 
 .slip {
-  --token-size: 0.9rem;
+  --token-size: min(0.9rem, 3.3cqw);
   position: absolute;
   z-index: 1;
   top: -0.5rem;
@@ -57,7 +57,7 @@ h2 { margin: 0 auto 0 0; font: 700 1.15rem var(--font-heading) }
 
 .add { align-self: flex-start; margin: 0.2rem 0.7rem 0.5rem }
 
-.rules { margin: auto 1.1rem 0.7rem; color: #75664f; font: italic 0.98rem / 1.35 var(--font-heading) }
+.rules { max-width: none; margin: 0.2rem 1.1rem auto; padding-bottom: 0.7rem; color: #75664f; font: italic 0.98rem / 1.35 var(--font-heading) }
 
 footer {
   display: grid;

@@ -16,7 +16,7 @@ button {
 button:enabled:hover { border-color: var(--primary); background: #f4efff }
 button:enabled:active { box-shadow: none; translate: 0 2px }
 button:disabled { opacity: 0.5 }
-small { color: var(--ink); font-size: 0.72rem }
+small { color: var(--ink); font-size: min(0.72rem, 3cqw) }
 
 .eraser { grid-template-rows: var(--token-size) auto; margin-inline-start: auto; background: none }
 .eraser :global(svg) { width: 1.4rem; height: 1.4rem }

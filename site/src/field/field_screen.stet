@@ -52,6 +52,7 @@ pub view FieldScreen(edit spell: Text, edit row: Text, edit reader: Reader) {
             <button class="small" on.click={load(curiosity)}>{curiosity.title}</button>
           }
         </div>
+        <p class="habit"><b>{@reader.title}</b>" {@reader.habit}."</p>
       </section>
       <Spellbook
         editor={@book}

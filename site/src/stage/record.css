@@ -12,18 +12,17 @@
 .figures { display: grid; margin: 0; font-size: 0.8rem; font-variant-numeric: tabular-nums; line-height: 1.3; text-align: center }
 .figures b { color: white }
 
+.well { flex: 1 1 16rem; padding: 0.35rem; border-radius: 0.7rem; background: var(--night) }
+.well:has(:focus-visible) { outline: 2px solid var(--gold) }
+
 .chart {
   --column: calc(100cqw / var(--columns));
   position: relative;
-  flex: 1 1 16rem;
-  height: 5.2rem;
-  border-radius: 0.4rem;
-  outline: 0.3rem solid var(--night);
-  background: var(--night);
+  max-width: calc(var(--columns) * 3rem);
+  height: 5rem;
   container-type: inline-size;
 }
 
-.chart:has(:focus-visible) { box-shadow: 0 0 0 0.45rem var(--gold) }
 .chart > * { position: absolute; inset: 0; width: 100%; height: 100% }
 .chart svg { shape-rendering: crispEdges }
 .rule { stroke: var(--night); stroke-width: 1; vector-effect: non-scaling-stroke }
@@ -44,3 +43,9 @@
 .chart input { margin: 0; padding: 0; appearance: none; opacity: 0; cursor: ew-resize; touch-action: pan-y }
 .chart input::-webkit-slider-thumb { width: var(--column); height: 5rem; border: 0; appearance: none }
 .chart input::-moz-range-thumb { width: var(--column); height: 5rem; border: 0 }
+
+@media (width < 30rem) {
+  .deck { display: flex; flex: 1 1 100%; align-items: center; justify-content: space-between }
+  .deck :global(.controls) { --gap: 0; flex-wrap: nowrap }
+  .figures { text-align: end }
+}

@@ -17,18 +17,20 @@ pub view Record(parade: Parade, player: player) {
         <span>"{@population}, peak {parade.peak()}"</span>
       </p>
     </div>
-    <div class="chart" style.--columns={parade.rows.size} style.--step={player.step}>
-      <Columns parade={parade}/>
-      <div class="needle"></div>
-      <input
-        type="range"
-        aria-label="Step"
-        aria-valuetext="Step {player.step}, {@population}"
-        min="0"
-        max={player.last_step}
-        value={player.step}
-        on.input={player.seek(value)}
-      />
+    <div class="well">
+      <div class="chart" style.--columns={parade.rows.size} style.--step={player.step}>
+        <Columns parade={parade}/>
+        <div class="needle"></div>
+        <input
+          type="range"
+          aria-label="Step"
+          aria-valuetext="Step {player.step}, {@population}"
+          min="0"
+          max={player.last_step}
+          value={player.step}
+          on.input={player.seek(value)}
+        />
+      </div>
     </div>
   </div>
 }

@@ -93,6 +93,13 @@
 .sparks { transform-origin: 50px 50px }
 .gone { opacity: 0 }
 
+@container (width < 30rem) {
+  .sky { gap: 0.6rem; padding: 0.2rem 0.5rem 0 }
+  .bubble { padding: 0.4rem 0.7rem }
+  .bubble::before { top: 2.9rem }
+  .incantation { font-size: 0.95rem }
+}
+
 @media (prefers-reduced-motion: no-preference) {
   .actor {
     --move: calc(var(--beat) * 0.55);
