@@ -17,10 +17,8 @@ pub view Brief(puzzle: Puzzle) {
           </p>
         }
         <small>
-          if puzzle.starter != "" {
-            "The wizard left you a spell that only works when he reads it. "
-          }
-          "Yours has to work whoever reads it, the wizard included."
+          if puzzle.starter != "" { "The wizard’s draft only works when he reads it. " }
+          "Your spell has to work whoever reads it, the wizard included."
         </small>
       </div>
     }

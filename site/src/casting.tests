@@ -92,3 +92,16 @@ test "a short run is drawn animal by animal, and a long one with its number" {
   expect tab.count(css(".trials li:nth-child(2) [data-animal=duck]")) == 6
   expect tab.texts(css(".trials .lineup b")) == ["12×", "18×", "24×"]
 }
+
+test "an apprentice isn't blamed for a spell that's wrong as it's written" {
+  tab = open_tab("/puzzles/reversal")
+  expect tab.texts(css(".habit")) == [
+    "Pip says “moose” for every “goose”.",
+    "Marigold swaps “cat” and “rat”.",
+    "Bram swaps “duck” and “hen”.",
+  ]
+  write(tab, "c-")
+  tab.click("Cast the spell")
+  expect status(tab) == "Not yet. The spell goes wrong on row 1."
+  expect marks(tab, 4) == ["The wizard passes", "Pip passes", "Marigold fails", "Bram passes"]
+}

@@ -42,7 +42,7 @@ pub helper examiner(puzzle: Puzzle, written: Spell) {
     }
 
     if @watched >= shown_count { @from_barn = [@watched] }
-    @latest = (written, :failed(Failure { trial: @watched, reader: @reader }))
+    @latest = (written, :failed(Failure { trial: @watched, reader: first_to_fail() else @reader }))
   }
 
   pub fn choose_reader(voice: Reader) { @reader = voice }
@@ -50,11 +50,13 @@ pub helper examiner(puzzle: Puzzle, written: Spell) {
   // Someone who picks a row that's marked as failing wants to see it fail.
   pub fn choose_trial(index: Size) {
     @watched = index
-    if @verdict == :uncast or not passes_on_stage() { return }
-    if judge.first_failure(written, @voices, [@trials[index]]) is some(failure) {
-      @reader = failure.reader
-    }
+    if @verdict != :uncast and passes_on_stage() { @reader = first_to_fail() else @reader }
   }
 
   fn passes_on_stage() -> Bool { judge.passes(written, @reader, @trials[@watched]) }
+
+  // The wizard comes first, so an apprentice isn't blamed for a row that he gets wrong too.
+  fn first_to_fail() -> Reader? {
+    judge.first_failure(written, @voices, [@trials[@watched]])?.reader
+  }
 }

@@ -33,7 +33,7 @@ fn side(tab: BrowserTab, line: Int, name: Str) -> Text {
 
 // Clears the book, and types a spell that's in the letters of notation.stet.
 pub fn write(tab: BrowserTab, spell: Str) {
-  for _ in 0..tab.count(css(".charm")) { tab.click("Remove charm 1") }
+  tab.click("Clear")
   for letter in spell.chars {
     tab.press(match letter {
       '-' => "right"

@@ -53,7 +53,12 @@ pub view PuzzleScreen(puzzle: Puzzle) {
         due={@parade.moves.get(@show.step)?.charm}
         on.cast={cast()}
       >
-        <button class="ghost small" on.click={@book.apply(:replace(@starter))}>"Start over"</button>
+        <button class="ghost small" on.click={@book.apply(:replace([]))}>"Clear"</button>
+        if not @starter.is_empty() {
+          <button class="ghost small" on.click={@book.apply(:replace(@starter))}>
+            "Start over"
+          </button>
+        }
       </Spellbook>
     </div>
     <div class="yard">

@@ -96,3 +96,19 @@ test "the arrow keys work the slider while it has the focus" {
   expect field(tab) == "4 moose"
   expect tab.attribute(css("#charm-0-find"), "aria-pressed") == "true"
 }
+
+test "a charm can be dragged, and a drag that's called off changes nothing" {
+  tab = open_tab("/puzzles/hens")
+  write(tab, "d-.h-.p-")
+  handle = css(".charms li:nth-child(1) > button")
+  tab.point_at(handle, 5.0, 5.0)
+  tab.pointer_down()
+  tab.point_at(css("#charm-2-find"), 5.0, 35.0)
+  tab.press("escape")
+  tab.pointer_up()
+  wait(1s)
+  expect book(tab) == ["duck → nobody", "hen → nobody", "pig → nobody"]
+
+  tab.drag(handle, "Add a charm")
+  expect book(tab) == ["hen → nobody", "pig → nobody", "duck → nobody"]
+}

@@ -43,8 +43,6 @@ pub fn Puzzle.number(self) -> Int { Int(self) + 1 }
 
 pub fn Puzzle.next(self) -> Puzzle? { Puzzle.all.get(Int(self) + 1) }
 
-pub fn Puzzle.previous(self) -> Puzzle? { Puzzle.all.get(Int(self) - 1) }
-
 pub table request(puzzle: Puzzle) -> Str {
   :hens      => "Turn every hen into a duck. Leave the pigs alone."
   :ducks     => "Wherever ducks stand together, leave just one of them."
