@@ -66,3 +66,10 @@ test "the book follows the address when that's changed from outside" {
   tab.back()
   expect book(tab) == ["duck → hen"] and field(tab) == "duck"
 }
+
+test "the longest parade plays through in under a minute" {
+  tab = open_tab("/field")
+  tab.click("Cast the spell")
+  wait(40s)
+  expect headline(tab) == "I’ve lost my voice!" and tab.is_visible("Step 400 of 400")
+}

@@ -79,3 +79,27 @@ test "a press on the chart goes to the column under it" {
   tab.pointer_up()
   expect tab.is_visible("Step 7 of 60")
 }
+
+test "choosing another reader stops the parade, and rewinds it" {
+  tab = open_explosion()
+  tab.click("Play")
+  wait(2s)
+  tab.click("The wizard")
+  wait(2s)
+  expect tab.is_visible("Step 0 of 8")
+}
+
+test "the animals are drawn in the row's order, and the needle is on the step's column" {
+  tab = open_tab("/field?spell=hd-dh.p-g&row=phd")
+  tab.type("Step", "1")
+  wait(1s)
+  lefts = ["pig", "duck", "hen"].map(
+    name => tab.bounding_box(css(".actor:has([data-animal={name}]) .shadow")).x
+  )
+  expect lefts[0] < lefts[1] < lefts[2]
+  expect tab.count(css(".matched [data-animal=pig]")) == 1
+
+  // The part that's dimmed is the last of the three columns.
+  chart = tab.bounding_box(css(".chart"))
+  expect (tab.bounding_box(css(".needle")).width - chart.width / 3.0).abs() < 1.0
+}

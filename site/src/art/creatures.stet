@@ -15,7 +15,7 @@ const orange = "#f58a2b"
 
 // One animal, to go inside an <svg>.
 pub view Creature(animal: Animal) {
-  <g class="creature" fill={color(animal)}>
+  <g class="creature" data-animal={animal.name} fill={color(animal)}>
     match animal {
       :duck => <Duck/>
       :hen => <Hen/>
@@ -30,7 +30,7 @@ pub view Creature(animal: Animal) {
 
 // One animal, to go among words.
 pub view Token(animal: Animal, ...svg) {
-  <svg class="token" viewBox="0 0 100 100" aria-hidden="true" data-animal={animal.name} ...>
+  <svg class="token" viewBox="0 0 100 100" aria-hidden="true" ...>
     <Creature animal={animal}/>
   </svg>
 }
