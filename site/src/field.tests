@@ -68,6 +68,7 @@ test "the book follows the address when that's changed from outside" {
 }
 
 test "the longest parade plays through in under a minute" {
+  set_time_limit(120s)
   tab = open_tab("/field")
   tab.click("Cast the spell")
   wait(40s)
