@@ -1,5 +1,5 @@
 import test_tabs { css, open_tab, wait }
-import ./helpers { SilentSpeaker, field, headline, marks, status, trial_rows, write }
+import ./helpers { SilentSpeaker, book, field, headline, marks, status, trial_rows, write }
 import ./speaker { Speaker }
 
 with test_tabs, Speaker = SilentSpeaker {}
@@ -41,6 +41,16 @@ test "a spell that only fits the examples is caught by a row from the barn, whic
   expect status(tab) == "All 121 rows came out right."
 }
 
+test "a spell that fails only on the very last row wins nothing" {
+  tab = open_tab("/puzzles/hens")
+  write(tab, "pppp-.h-d")
+  tab.click("Cast the spell")
+  expect status(tab) == "Not yet. The spell goes wrong on a row from the barn."
+  expect trial_rows(tab, 5) == ["4 pigs", "4 pigs"] and marks(tab, 5) == ["The wizard fails"]
+  tab.click("Skip to the end")
+  expect tab.count(css(".victory")) == 0 and tab.texts(css(".tally")) == ["0/16"]
+}
+
 test "a spell that suits the wizard has to survive the apprentice too" {
   tab = open_tab("/puzzles/moose")
   expect tab.texts(css(".habit")) == ["Pip says “moose” for every “goose”."]
@@ -75,6 +85,21 @@ test "an edit takes the verdict away" {
   tab.click("Cast the spell")
   expect marks(tab, 1) == ["The wizard passes"]
   tab.press("d")
+  expect marks(tab, 1) == [] and status(tab).starts_with("The spell has to work")
+}
+
+test "a pass doesn't follow the same spell to another puzzle" {
+  tab = open_tab("/puzzles/ducks")
+  write(tab, "dd-d")
+  tab.click("Puzzles")
+  tab.click(css("dialog a[href$=election]"))
+  write(tab, "dd-d")
+  tab.back()
+  tab.click("Cast the spell")
+  expect marks(tab, 1) == ["The wizard passes"]
+
+  tab.forward()
+  expect book(tab) == ["2 ducks → duck"]
   expect marks(tab, 1) == [] and status(tab).starts_with("The spell has to work")
 }
 

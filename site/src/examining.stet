@@ -4,8 +4,9 @@ import ./rules/judge { Failure }
 import ./rules/puzzles { Puzzle }
 import ./rules/readers { Reader }
 import ./rules/trials { shown_count, trials_of }
+import ./rules/wins { Win }
 
-pub type Verdict = uncast | failed(Failure) | passed
+pub type Verdict = uncast | failed(Failure) | passed(Win)
 
 pub helper examiner(puzzle: Puzzle, written: Spell) {
   pub live trials = trials_of(puzzle)
@@ -29,13 +30,15 @@ pub helper examiner(puzzle: Puzzle, written: Spell) {
     Verdict.uncast
   }
 
-  // If the spell fails, this puts a failure on stage. The one that's there already is preferred.
   pub fn judge_spell() {
-    first = judge.first_failure(written, @voices, @trials) else {
-      @latest = (written, :passed)
-      return
+    match wins.attempt(puzzle, written) {
+      :won(win) => @latest = (win.spell, :passed(win))
+      :lost(first) => stage_failure(first)
     }
+  }
 
+  // A failure that's on stage already is preferred to the first.
+  fn stage_failure(first: Failure) {
     if passes_on_stage() {
       @watched = first.trial
       @reader = first.reader

@@ -7,7 +7,6 @@ import ./rules/animals
 import ./rules/charms { Spell }
 import ./rules/notation
 import ./rules/parade { Parade }
-import ./rules/progress
 import ./rules/puzzles { Puzzle }
 import ./saved
 import ./stage/playback { player }
@@ -32,7 +31,7 @@ pub view PuzzleScreen(puzzle: Puzzle) {
 
   fn cast() {
     @exam.judge_spell()
-    if @exam.verdict == :passed { saved.record_win(puzzle, @book.spell) }
+    if @exam.verdict is :passed(win) { saved.record_win(win) }
     replay()
   }
 
@@ -74,9 +73,7 @@ pub view PuzzleScreen(puzzle: Puzzle) {
           @show.seek(0)
         }
       >
-        if @exam.verdict == :passed and @show.is_over {
-          <Victory puzzle={puzzle} charm_count={progress.count_charms(@book.spell)}/>
-        }
+        if @exam.verdict is :passed(win) and @show.is_over { <Victory win={win}/> }
       </Theater>
       <TrialList
         exam={@exam}

@@ -3,6 +3,7 @@ import storage
 import ./rules/charms { Spell }
 import ./rules/progress { Progress }
 import ./rules/puzzles { Puzzle }
+import ./rules/wins { Win }
 
 live slot = storage.slot("progress", Progress())
 
@@ -10,6 +11,4 @@ pub live current = @slot.value
 
 pub fn keep_spell(puzzle: Puzzle, spell: Spell) { @slot.change(it => it.keep_spell(puzzle, spell)) }
 
-pub fn record_win(puzzle: Puzzle, spell: Spell) {
-  @slot.change(it => it.record_win(puzzle, progress.count_charms(spell)))
-}
+pub fn record_win(win: Win) { @slot.change(it => it.record_win(win)) }

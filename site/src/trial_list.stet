@@ -11,7 +11,7 @@ pub view TrialList(exam: examiner, on.choose: Size) {
   live status = match exam.verdict {
     :uncast => "The spell has to work on these {shown_count} rows, and on {exam.trials.size - shown_count} more in the barn."
     :failed(failure) => failure_text(failure)
-    :passed => "All {exam.trials.size} rows came out right{if exam.voices.size > 1 { ", whoever read the spell" } else { "" }}."
+    :passed(_) => "All {exam.trials.size} rows came out right{if exam.voices.size > 1 { ", whoever read the spell" } else { "" }}."
   }
 
   <section class="trials paper" aria-label="Tests">
@@ -20,7 +20,7 @@ pub view TrialList(exam: examiner, on.choose: Size) {
       <p
         role="status"
         class.failed={exam.verdict is :failed(_)}
-        class.passed={exam.verdict == :passed}
+        class.passed={exam.verdict is :passed(_)}
       >
         {@status}
       </p>

@@ -2,23 +2,24 @@
 import icons { Icon }
 import ./art/prizes { Prize }
 import ./rules/progress
-import ./rules/puzzles { Puzzle }
+import ./rules/wins { Win }
 import ./saved
 import ./sound
 
-pub view Victory(puzzle: Puzzle, charm_count: Int) {
-  live onward = puzzle.next() else saved.current.first_unsolved()
+pub view Victory(win: Win) {
+  live charm_count = progress.count_charms(win.spell)
+  live onward = win.puzzle.next() else saved.current.first_unsolved()
 
   task celebrate { sound.fanfare() }
 
   <div class="victory">
-    <span class="prize"><Prize rosette={progress.rosette_for(puzzle, charm_count)}/></span>
+    <span class="prize"><Prize rosette={progress.rosette_for(win.puzzle, @charm_count)}/></span>
     <p>
       <b>
         if @onward is none { "Best in show! Every puzzle is solved." } else { "The spell holds!" }
       </b>
       <span>
-        "{charm_count.with_noun("charm", "charms")}. {against_par(charm_count, puzzle.par)}"
+        "{@charm_count.with_noun("charm", "charms")}. {against_par(@charm_count, win.puzzle.par)}"
       </span>
     </p>
     if @onward is some(next) {

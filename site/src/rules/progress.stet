@@ -3,6 +3,7 @@ import json { Json }
 import ./charms { Charm, Spell }
 import ./notation
 import ./puzzles { Puzzle }
+import ./wins { Win }
 
 pub type Progress { spells: Map<Text, Text> = Map(), fewest_charms: Map<Text, Int> = Map() }
 pub Progress is Json
@@ -25,15 +26,17 @@ pub fn Progress.keep_spell(edit self, puzzle: Puzzle, spell: [Charm]) {
 // The fewest charms that the puzzle has been solved in.
 pub fn Progress.best(self, puzzle: Puzzle) -> Int? { @fewest_charms.get(puzzle.name) }
 
-pub fn Progress.record_win(edit self, puzzle: Puzzle, charm_count: Int) {
-  claim @best(puzzle) == min(charm_count, old @best(puzzle) else charm_count)
+pub fn Progress.record_win(edit self, win: Win) {
+  spec used = count_charms(win.spell)
+  claim @best(win.puzzle) == min(used, old @best(win.puzzle) else used)
 
   // No win, on this puzzle or another, is ever lost or made worse.
   claim every name, count in old @fewest_charms {
     @fewest_charms.get(name) is some(now) and now <= count
   }
 
-  @fewest_charms[puzzle.name] = min(charm_count, @best(puzzle) else charm_count)
+  charm_count = count_charms(win.spell)
+  @fewest_charms[win.puzzle.name] = min(charm_count, @best(win.puzzle) else charm_count)
 }
 
 pub fn Progress.rosette(self, puzzle: Puzzle) -> Rosette? { rosette_for(puzzle, try @best(puzzle)) }

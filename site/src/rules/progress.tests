@@ -1,10 +1,17 @@
+// A win at "A single goose", whose par is 3, padded with charms that never get to apply.
+fn goose_in(charm_count: Int) -> Win {
+  spell = notation.spell("d-g.h-g.gg-g" + ".d-".repeat(charm_count - 3))
+  :won(win) = wins.attempt(:goose, spell) else panic("the spell should win")
+  win
+}
+
 test "a rosette goes by the shortest winning spell" {
   var progress = Progress()
   expect progress.rosette(:goose) is none
-  progress.record_win(:goose, 4)
+  progress.record_win(goose_in(4))
   expect progress.rosette(:goose) == :blue
-  progress.record_win(:goose, 3)
-  progress.record_win(:goose, 5)
+  progress.record_win(goose_in(3))
+  progress.record_win(goose_in(5))
   expect progress.rosette(:goose) == :gold and progress.solved_count() == 1
 }
 
