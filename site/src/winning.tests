@@ -16,12 +16,30 @@ fn banner(tab: BrowserTab) -> List<Text> { tab.texts(css(".victory p > *")) }
 
 fn tally(tab: BrowserTab) -> Text { tab.texts(css(".tally")).join("") }
 
+// The number of each puzzle's tests, worked out by hand: its barn, and any examples that are
+// longer.
+table test_count(puzzle: Puzzle) -> Int {
+  :hens                           => 120 + 1
+  :ducks                          => 126 + 1
+  :influence                      => 120 + 2
+  :sorting or :goose or :queue    => 126
+  :doubling or :eggs              => 13
+  :moose                          => 8
+  :friends                        => 121 + 2
+  :cat                            => 90 + 1
+  :ratter or :leader or :reversal => 127
+  :times                          => 28
+  :election                       => 1 + 1 + 4 + 5 + 16 + 22 + 64
+}
+
 test "the whole game can be played through, from one puzzle to the next" {
   set_time_limit(120s)
   tab = open_tab("/")
   for puzzle in Puzzle.all {
     expect tab.texts(css("h1")) == [puzzle.title]
     cast(tab, solution(puzzle))
+    whoever = if puzzle.number() > 6 { ", whoever read the spell" } else { "" }
+    expect status(tab) == "All {test_count(puzzle)} rows came out right{whoever}."
     expect tally(tab) == "{puzzle.number()}/16"
     if puzzle.next() is not none { tab.click("Next puzzle") }
   }

@@ -41,7 +41,8 @@ fn herd(puzzle: Puzzle) -> List<Row> {
     :doubling | :eggs => every_row("g", "d", 12)
     :moose => every_row("", "m", 8)
     :friends => every_row("g", "dhg", 4)
-    :queue | :reversal => every_row("c", "dh", 6)
+    :queue => every_row("c", "dh", 6).filter(start => start != [:cat])
+    :reversal => every_row("c", "dh", 6)
     :cat => every_row("", "dhc", 4).filter(start => start.has(:cat))
     :ratter => every_row("c", "dr", 6)
     :times => every_row("c", "ch", 7).filter(start => animals.runs(start).size == 2)
@@ -50,10 +51,11 @@ fn herd(puzzle: Puzzle) -> List<Row> {
   }
 }
 
-// The rows that have `head`, and then from one to `longest` animals of these kinds. Short ones are
-// first, since they make the clearest failures.
+// The rows that have `head`, and then up to `longest` animals of these kinds. None is empty. Short
+// ones are first, since they make the clearest failures.
 fn every_row(head: Str, kinds: Str, longest: Int) -> List<Row> {
-  var rows = List<Row>(), latest: List<Row> = [row(head)]
+  var latest: List<Row> = [row(head)]
+  var rows = latest.filter(start => not start.is_empty())
   for _ in 0..longest {
     latest = latest.flat_map(start => row(kinds).map(animal => start + [animal]))
     rows.extend(latest)

@@ -56,7 +56,84 @@ test "the requested row is what the request says" {
   expect animals.letters(trials_of(puzzle)[0].wanted) == first_answer(puzzle)
 }
 
+// The most animals in a row from each puzzle's barn, as README.md gives them.
+table longest(puzzle: Puzzle) -> Int {
+  :hens or :influence or :cat    => 4
+  :friends                       => 5
+  :ducks or :sorting or :goose   => 6
+  :queue or :ratter or :election => 7
+  :reversal                      => 7
+  :moose or :times or :leader    => 8
+  :doubling or :eggs             => 13
+}
+
+// The animals that each puzzle's rows are made of.
+table cast_of(puzzle: Puzzle) -> Str {
+  :hens or :influence             => "dhp"
+  :ducks                          => "dp"
+  :sorting or :goose or :election => "dh"
+  :doubling or :eggs              => "dg"
+  :moose                          => "m"
+  :friends or :leader             => "dhg"
+  :queue or :cat or :reversal     => "dhc"
+  :ratter                         => "dcr"
+  :times                          => "ch"
+}
+
+fn tally(text: Str, letter: u8) -> Int { text.bytes.count(other => other == letter) }
+
+fn is_led_by_the_only(letter: u8, text: Str) -> Bool {
+  text[0] == letter and tally(text, letter) == 1
+}
+
+// Whether a row of a puzzle's animals fits its story. The barn builds its rows, and this sifts
+// them.
+fn fits_story(puzzle: Puzzle, text: Str) -> Bool {
+  match puzzle {
+    :hens | :ducks | :influence | :sorting | :goose | :moose => true
+    :doubling | :eggs => is_led_by_the_only('g', text)
+    :friends => text.starts_with("g")
+    :queue => is_led_by_the_only('c', text) and text != "c"
+    :cat => text.has('c')
+    :ratter | :reversal => is_led_by_the_only('c', text)
+    :times => text.has('c') and text.has('h') and not text.contains("hc")
+    :election => tally(text, 'd') > tally(text, 'h')
+    :leader => is_led_by_the_only('g', text) and text.starts_with("gd")
+  }
+}
+
+// Every text of some size, found by counting with the letters as digits.
+fn every_text(digits: Str, size: Int) -> List<Text> {
+  List.filled_by(digits.size.pow(size), number => {
+    var text = ""
+    for place in 0..size {
+      text.push_char(Char(digits[number / digits.size.pow(place) % digits.size]))
+    }
+
+    text
+  })
+}
+
+test "a puzzle's tests are its examples, and every short row that fits its story" {
+  puzzle = each(Puzzle.all)
+  var expected = Set<Text>()
+  for text in examples(puzzle).words() {
+    expect fits_story(puzzle, text) and text.bytes.all(letter => cast_of(puzzle).has(letter))
+    expected.add(text)
+  }
+
+  for size in 1..=longest(puzzle) {
+    for text in every_text(cast_of(puzzle), size) {
+      if fits_story(puzzle, text) { expected.add(text) }
+    }
+  }
+
+  found = Set.of(trials_of(puzzle).map(trial => animals.letters(trial.start)))
+  for text in expected { expect found.has(text) }
+  expect found.size == expected.size
+}
+
 test "the barn has every short row" {
   expect every_row("g", "dh", 2).map(start => animals.letters(start))
-    == ["gd", "gh", "gdd", "gdh", "ghd", "ghh"]
+    == ["g", "gd", "gh", "gdd", "gdh", "ghd", "ghh"]
 }
