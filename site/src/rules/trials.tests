@@ -33,27 +33,77 @@ test "each puzzle shows four rows, has more in the barn, and repeats none" {
   expect starts.size > shown_count and Set.of(starts).size == starts.size
 }
 
-// These were worked out by hand, from each request's words.
-table first_answer(puzzle: Puzzle) -> Str {
-  :hens               => "dddpd"
-  :ducks or :election => "d"
-  :influence          => "ddddphh"
-  :sorting            => "dddhhh"
-  :goose              => "g"
-  :doubling or :times => "dddddd"
-  :moose              => "dddddddddddd"
-  :friends            => "gdgh"
-  :queue              => "dddh"
-  :cat                => "c"
-  :ratter             => "ddc"
-  :eggs               => "hhhh"
-  :leader             => "dd"
-  :reversal           => "hdhdd"
+// The rows on show and their answers, which were worked out by hand from each request's words.
+table worked_examples(puzzle: Puzzle) -> Str {
+  :hens      => "hdhph>dddpd h>d hhhh>dddd pdp>pdp"
+  :ducks     => "dddddd>d dd>d ddpdddd>dpd pdpdd>pdpd"
+  :influence => "hhdhphh>ddddphh dh>dd hhhd>dddd hphdph>hpddph"
+  :sorting   => "hdhhdd>dddhhh hd>dh hhhd>dhhh ddh>ddh"
+  :goose     => "dhhdd>g d>g hh>g hdhdhd>g"
+  :doubling  => "gddd>dddddd gd>dd gdddd>dddddddd g>"
+  :moose     => "mm>dddddddddddd m>dddddd mmm>dddddddddddddddddd mmmm>dddddddddddddddddddddddd"
+  :friends   => "gdhhghd>gdgh ghh>gh ggdd>ggd ghdhdg>ghg"
+  :queue     => "chddd>dddh cdhh>hhd cdhdhh>hdhhd ch>h"
+  :cat       => "dchhc>c cd>c ccc>c hdhc>c"
+  :ratter    => "crdrrd>ddc cr>c cddd>dddc cdrdr>ddc"
+  :times     => "cchhh>dddddd ch>d ccch>ddd cchh>dddd"
+  :eggs      => "gdddd>hhhh gd>h gdd>hh g>"
+  :election  => "hddhd>d d>d hhddd>d ddhdhdh>d"
+  :leader    => "gdhhdh>dd gdh>d gddd>ddd gdhdhd>ddd"
+  :reversal  => "cddhdh>hdhdd cdh>hd chhd>dhh cd>d"
 }
 
-test "the requested row is what the request says" {
+test "the rows on show request what was worked out by hand" {
   puzzle = each(Puzzle.all)
-  expect animals.letters(trials_of(puzzle)[0].wanted) == first_answer(puzzle)
+  shown = trials_of(puzzle)[..shown_count]
+    .map(trial => "{animals.letters(trial.start)}>{animals.letters(trial.wanted)}")
+  expect shown.join(" ") == worked_examples(puzzle)
+}
+
+// Each request, done to a row's letters as its words say. This shares no code with `wanted`, and
+// casts no spell.
+fn as_requested(puzzle: Puzzle, start: Str) -> Text {
+  match puzzle {
+    :hens => start.replace("h", "d")
+    :ducks => until_settled(start, [("dd", "d")])
+    :influence => until_settled(start, [("hd", "dd"), ("dh", "dd")])
+    :sorting => start.replace("h", "") + start.replace("d", "")
+    :goose => "g"
+    :doubling => start.replace("d", "dd").replace("g", "")
+    :moose => start.replace("m", "dddddd")
+    :friends => start.split('g').list().map(birds => "{birds.first_bytes(1)}").join("g")
+    :queue => {
+      (before, some(birds)) = start.cut('c') else panic("there's no cat")
+      "{before}{birds[1..]}{birds[..1]}"
+    }
+    :cat => "c"
+    :ratter => start.replace("c", "").replace("r", "") + "c"
+    :times => start.replace("c", "").replace("h", "d").repeat(tally(start, 'c'))
+    :eggs => start.replace("d", "h").replace("g", "")
+    :election => "d"
+    :leader => start.replace("h", "").replace("g", "")
+    :reversal => {
+      var backward = ""
+      for letter in start.replace("c", "").chars { backward = "{letter}{backward}" }
+      backward
+    }
+  }
+}
+
+fn until_settled(start: Str, swaps: [(Str, Str)]) -> Text {
+  var text = "{start}"
+  while swaps.first_where(swap => text.contains(swap.0)) is some((from, to)) {
+    text = text.replace(from, to)
+  }
+
+  text
+}
+
+test "every requested row, on show or in the barn, is what the request says" {
+  puzzle = each(Puzzle.all)
+  for trial in trials_of(puzzle) {
+    expect animals.letters(trial.wanted) == as_requested(puzzle, animals.letters(trial.start))
+  }
 }
 
 // The most animals in a row from each puzzle's barn, as README.md gives them.
