@@ -41,6 +41,14 @@ test "a cleared book and an empty row stay that way after a reload" {
   expect book(tab) == ["nobody → nobody"] and field(tab) == "nobody"
 }
 
+test "a link opens with twelve full charms, but not with thirteen" {
+  largest = "dhgm-crpd" + ".hhhh-gggg".repeat(11)
+  charms = book(open_tab("/field?spell={largest}&row=d"))
+  expect charms[0] == "duck, hen, goose, moose → cat, rat, pig, duck"
+  expect charms.size == 12 and charms[1..].all(charm => charm == "4 hens → 4 geese")
+  expect book(open_tab("/field?spell={largest}.d-&row=d")) == ["nobody → nobody"]
+}
+
 test "a damaged or oversized link still opens" {
   tab = open_tab("/field?spell={each("d-x", "ddddd-")}&row={"d".repeat(500)}")
   expect book(tab) == ["nobody → nobody"] and field(tab) == "20 ducks"

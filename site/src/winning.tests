@@ -91,6 +91,13 @@ test "each puzzle keeps its own half-written spell, through a reload" {
   expect book(tab) == ["hen, pig → nobody", "nobody → duck"]
 }
 
+test "a spell of twelve full charms comes back after a reload" {
+  tab = open_tab("/")
+  write(tab, "dhpd-hhhh" + ".pppp-dddd".repeat(11))
+  tab.reload()
+  expect book(tab) == ["duck, hen, pig, duck → 4 hens"] + List.filled(11, Text("4 pigs → 4 ducks"))
+}
+
 test "two tabs both keep their wins" {
   first = open_tab("/puzzles/hens")
   second = open_tab("/puzzles/ducks")

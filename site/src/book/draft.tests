@@ -25,6 +25,11 @@ test "a side holds four animals, and the book twelve charms" {
   expect Draft.of(notation.spell(each("ddddd-", "d-ddddd", "d-" + ".d-".repeat(12)))) is none
 }
 
+test "the largest spell opens as it is" {
+  largest = "dhgm-crpd" + ".hhhh-gggg".repeat(11)
+  expect written(draft_of(largest)) == largest
+}
+
 test "the cursor runs from charm to charm, and stops at the ends" {
   var draft = draft_of("d-h.h-g")
   draft.move_cursor(-1)
