@@ -41,6 +41,19 @@ test "a cleared book and an empty row stay that way after a reload" {
   expect book(tab) == ["nobody → nobody"] and field(tab) == "nobody"
 }
 
+test "the field's spell is kept only in its address" {
+  tab = open_tab("/puzzles/hens")
+  write(tab, "p-")
+  before = tab.stored(:local, "progress")
+  tab.click("Open field")
+  write(tab, "h-d")
+  tab.click("Cast the spell")
+  wait(1s)
+  expect tab.address() == "/field?spell=h-d"
+  expect before is not none and tab.stored(:local, "progress") == before
+  expect book(open_tab("/field")).size == 6
+}
+
 test "a link opens with twelve full charms, but not with thirteen" {
   largest = "dhgm-crpd" + ".hhhh-gggg".repeat(11)
   charms = book(open_tab("/field?spell={largest}&row=d"))

@@ -109,6 +109,59 @@ test "two tabs both keep their wins" {
   expect tally(first) == "2/16" and tally(second) == "2/16"
 }
 
+test "when two tabs edit one puzzle, the later edit's spell is saved" {
+  (first, second) = (open_tab("/puzzles/hens"), open_tab("/puzzles/hens"))
+  write(second, "p-")
+  write(first, "h-d")
+  expect book(open_tab("/puzzles/hens")) == ["hen → duck"]
+  second.press("h")
+  first.reload()
+  expect book(first) == ["pig → hen"]
+}
+
+test "a tab that was open already can't spoil another's gold" {
+  (first, second) = (open_tab("/puzzles/hens"), open_tab("/puzzles/hens"))
+  write(second, "hh-dd.h-d")
+  cast(first, "h-d")
+  second.click("Cast the spell")
+  expect status(second) == "All 121 rows came out right."
+  second.click("Clear")
+  first.reload()
+  first.click("Puzzles")
+  expect first.count(css("dialog a[href$=hens] [aria-label='gold rosette']")) == 1
+}
+
+// Players' browsers hold these names and letters, and the compiler can't tell if one is changed.
+const finished_game = `
+  {
+    "spells": { "hens": "dhgm-crp.-" },
+    "fewest_charms": {
+      "hens": 1, "ducks": 1, "influence": 2, "sorting": 1, "goose": 3, "doubling": 2, "moose": 2,
+      "friends": 4, "queue": 5, "cat": 4, "ratter": 4, "times": 5, "eggs": 3, "election": 4,
+      "leader": 5, "reversal": 10
+    }
+  }
+  `
+
+test "a game that the first version saved still opens, with all its rosettes" {
+  tab = open_tab("/puzzles/ducks")
+  tab.store(:local, "progress", finished_game)
+  tab.visit("/")
+  expect tab.texts(css("h1")) == ["No more hens"] and tally(tab) == "16/16"
+  expect book(tab) == ["duck, hen, goose, moose → cat, rat, pig", "nobody → nobody"]
+  tab.click("Puzzles")
+  expect tab.count(css("dialog [aria-label='gold rosette']")) == 15
+  expect tab.count(css("dialog a[href$=reversal] [aria-label='blue rosette']")) == 1
+}
+
+test "winning the last puzzle first leads back to the others" {
+  tab = open_tab("/puzzles/reversal")
+  cast(tab, solution(:reversal))
+  expect banner(tab)[0] == "The spell holds!" and tally(tab) == "1/16"
+  tab.click("Next puzzle")
+  expect tab.texts(css("h1")) == ["No more hens"]
+}
+
 test "damaged storage gives a fresh game" {
   tab = open_tab("/")
   tab.store(:local, "progress", "[not json")

@@ -6,12 +6,24 @@ import ./puzzles { Puzzle }
 import ./wins { Win }
 
 pub type Progress { spells: Map<Text, Text> = Map(), fewest_charms: Map<Text, Int> = Map() }
+  // No win, on any puzzle, is ever lost or made worse.
+  claim every method {
+    every name, count in old @fewest_charms {
+      @fewest_charms.get(name) is some(now) and now <= count
+    }
+  }
+  claim every method except [record_win] { @fewest_charms == old @fewest_charms }
+
 pub Progress is Json
 
 // Gold is for a spell that's no longer than par.
 pub type Rosette = blue | gold
 
-pub fn Progress.new() -> Progress { Progress {} }
+pub fn Progress.new() -> Progress {
+  claim every puzzle: Puzzle { result.best(puzzle) is none }
+
+  Progress {}
+}
 
 // The spell as it was left, or else the puzzle's starter.
 pub fn Progress.spell(self, puzzle: Puzzle) -> Spell {
@@ -20,6 +32,10 @@ pub fn Progress.spell(self, puzzle: Puzzle) -> Spell {
 }
 
 pub fn Progress.keep_spell(edit self, puzzle: Puzzle, spell: [Charm]) {
+  claim every other: Puzzle {
+    other == puzzle or @spells.get(other.name) == (old @spells).get(other.name)
+  }
+
   @spells[puzzle.name] = notation.write(spell)
 }
 
@@ -29,17 +45,19 @@ pub fn Progress.best(self, puzzle: Puzzle) -> Int? { @fewest_charms.get(puzzle.n
 pub fn Progress.record_win(edit self, win: Win) {
   spec used = count_charms(win.spell)
   claim @best(win.puzzle) == min(used, old @best(win.puzzle) else used)
-
-  // No win, on this puzzle or another, is ever lost or made worse.
-  claim every name, count in old @fewest_charms {
-    @fewest_charms.get(name) is some(now) and now <= count
-  }
+  claim every other: Puzzle { other == win.puzzle or @best(other) == old @best(other) }
+  claim @spells == old @spells
 
   charm_count = count_charms(win.spell)
   @fewest_charms[win.puzzle.name] = min(charm_count, @best(win.puzzle) else charm_count)
 }
 
-pub fn Progress.rosette(self, puzzle: Puzzle) -> Rosette? { rosette_for(puzzle, try @best(puzzle)) }
+pub fn Progress.rosette(self, puzzle: Puzzle) -> Rosette? {
+  claim (result is none) == (@best(puzzle) is none)
+  claim (result == :gold) == (@best(puzzle) is some(fewest) and fewest <= puzzle.par)
+
+  rosette_for(puzzle, try @best(puzzle))
+}
 
 pub fn rosette_for(puzzle: Puzzle, charm_count: Int) -> Rosette {
   if charm_count <= puzzle.par { :gold } else { :blue }
@@ -52,4 +70,8 @@ pub fn Progress.first_unsolved(self) -> Puzzle? {
 }
 
 // Unfinished charms do nothing, so they aren't counted.
-pub fn count_charms(spell: [Charm]) -> Int { spell.count(charm => not charm.find.is_empty()) }
+pub fn count_charms(spell: [Charm]) -> Int {
+  claim result == spell.size - spell.count(charm => charm.find.size == 0)
+
+  spell.count(charm => not charm.find.is_empty())
+}

@@ -15,6 +15,12 @@ test "a rosette goes by the shortest winning spell" {
   expect progress.rosette(:goose) == :gold and progress.solved_count() == 1
 }
 
+test "a spell that's kept comes back as it was written" (puzzle: Puzzle, charms: List<Charm>) {
+  var progress = Progress()
+  progress.keep_spell(puzzle, charms)
+  expect progress.spell(puzzle) == charms
+}
+
 test "a saved spell that can't be read gives way to the starter" {
   progress = Progress { spells: Map.of(["moose"], name => ("{name}", "nonsense")) }
   expect notation.write(progress.spell(:moose)) == "m-ggg.g-dd"
