@@ -6,6 +6,9 @@ import ./charms { Charm, Move, Spell, is_at_rest, is_due, is_rewritten, next_mov
 pub const max_steps = 400
 pub const max_animals = 120
 
+// The other claims name these, so this holds them to the numbers in the rules.
+claim max_steps == 400 and max_animals == 120
+
 // A spell is `looping` once its last row repeats the one at an earlier step.
 pub type Ending = stopped | looping(since: Size) | exploded | exhausted
 
@@ -28,6 +31,8 @@ pub type Parade {
   claim if @ending == :exhausted { @moves.size == max_steps }
   // An explosion is called off at once, so it can't fill the browser's memory.
   claim every i in 0..@moves.size { @rows[i].size <= max_animals }
+  // So is a loop, at the first row that comes round again.
+  claim every i in 0..@moves.size { not @rows[..i].has(@rows[i]) }
 
 pub fn Parade.new(spell: [Charm], start: [Animal]) -> Parade {
   claim result.spell == spell and result.rows[0] == start

@@ -33,6 +33,11 @@ test "a spell may take 400 steps, but not 401" {
   expect cast("hd-dh.p-", queue + "p").ending == :exhausted
 }
 
+test "a spell that stops just past the limit on animals isn't called off" {
+  parade = cast("p-dd", "d".repeat(119) + "p")
+  expect parade.ending == :stopped and parade.last_row().size == 121
+}
+
 type Bird = Animal where it is :duck | :hen | :goose
 type Few = List<Bird> where it.size <= 3
 type Flock = List<Bird> where it.size <= 12

@@ -18,6 +18,17 @@ pub table readers(chapter: Chapter) -> List<Reader> {
   :fair     => [:wizard, :pip, :marigold, :bram]
 }
 
+// No puzzle can be won by writing the wrong word for an apprentice, since the wizard reads it too.
+// He's first, so that an apprentice isn't blamed for a row that he gets wrong as well.
+claim every chapter: Chapter { readers(chapter).first() == :wizard }
+
+// An apprentice reads in their own chapter and at the fair, and nowhere else.
+claim every chapter: Chapter {
+  readers(chapter).has(:pip) == (chapter is :pip | :fair)
+    and readers(chapter).has(:marigold) == (chapter is :marigold | :fair)
+    and readers(chapter).has(:bram) == (chapter is :bram | :fair)
+}
+
 // `par` is the number of charms in the shortest spell that we know. `tray` has the animals that
 // charms may name. `starter` is a spell that works for the wizard, and that the apprentice ruins.
 pub table Puzzle | title: Str           | chapter: Chapter | par: Int | tray: Str | starter: Str {

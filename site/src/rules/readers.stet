@@ -43,6 +43,15 @@ claim every reader: Reader {
   }
 }
 
+// The habits are just the ones that the player is told of.
+claim every animal: Animal {
+  (says(:pip, animal) != animal) == (animal == :goose)
+    and (says(:marigold, animal) != animal) == (animal is :cat | :rat)
+    and (says(:bram, animal) != animal) == (animal is :duck | :hen)
+}
+
+claim says(:pip, :goose) == :moose and says(:marigold, :cat) == :rat and says(:bram, :duck) == :hen
+
 // Each word is said in the reader's one way, wherever it stands.
 pub spec fn is_said_as(reader: Reader, written: [Animal], said: [Animal]) -> Bool {
   said.size == written.size and (every i in 0..written.size { said[i] == says(reader, written[i]) })

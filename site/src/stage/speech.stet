@@ -26,6 +26,9 @@ pub data Remark { headline: Text, detail: Text, mood: Mood = :alarmed }
 
 // What's said once the parade is over. `wanted` is none if no row was requested.
 pub fn closing_remark(parade: Parade, wanted: List<Animal>?) -> Remark {
+  // A reader never celebrates a wrong row, or a spell that was called off.
+  claim (result.mood == :pleased) == (parade.ending == :stopped and wanted == parade.last_row())
+
   match parade.ending {
     :stopped => remark_on_stopping(parade, wanted)
     :looping(since) => Remark {
