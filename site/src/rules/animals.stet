@@ -16,17 +16,34 @@ pub fn from_letter(letter: Char) -> Animal? {
   Animal.all.first_where(animal => animal.letter == letter)
 }
 
+pub spec fn spelled(animals: [Animal]) -> [u8] {
+  animals.map(animal => u8.wrap(Int(animal.letter)))
+}
+
 // Reads letters such as "ddh", and returns none if one of them isn't an animal's.
 pub fn parse_row(letters: Str) -> Row? {
+  claim every animals: Row {
+    if letters == spelled(animals) { result == animals }
+  }
+
   var row = Row()
-  for letter in letters.chars { row.push(try from_letter(letter)) }
+  for letter in letters.chars {
+    invariant letters == spelled(row) + _rest
+
+    row.push(try from_letter(letter))
+  }
+
   row
 }
 
 // This is for rows that are written in the source, where a wrong letter is a bug.
 pub fn row(letters: Str) -> Row { parse_row(letters) else panic("a letter isn't an animal's") }
 
-pub fn letters(animals: [Animal]) -> Text { animals.map(animal => "{animal.letter}").join("") }
+pub fn letters(animals: [Animal]) -> Text {
+  claim result == spelled(animals)
+
+  animals.map(animal => "{animal.letter}").join("")
+}
 
 // Names a row for a person, as in "2 ducks, hen".
 pub fn describe(animals: [Animal]) -> Text {

@@ -32,10 +32,12 @@ pub fn Progress.spell(self, puzzle: Puzzle) -> Spell {
 }
 
 pub fn Progress.keep_spell(edit self, puzzle: Puzzle, spell: [Charm]) {
+  claim @spell(puzzle) == spell
   claim every other: Puzzle {
     other == puzzle or @spells.get(other.name) == (old @spells).get(other.name)
   }
 
+  proof notation.reads_back(spell)
   @spells[puzzle.name] = notation.write(spell)
 }
 
