@@ -1,5 +1,7 @@
 import test_tabs { css, open_tab, wait }
+import ./field/curiosities { Curiosity }
 import ./helpers { SilentSpeaker, book, field, headline, write }
+import ./rules/animals { describe, row }
 import ./speaker { Speaker }
 
 with test_tabs, Speaker = SilentSpeaker {}
@@ -17,6 +19,43 @@ test "any spell can be cast on a row of one's own, by any reader" {
   tab.click("Cast the spell")
   wait(3s)
   expect field(tab) == "cat, 2 ducks" and headline(tab) == "All quiet."
+}
+
+// The readers' habits, as README.md gives them. Capitals stand in while two letters are swapped.
+fn misread(reader: Str, spell: Str) -> Text {
+  match reader {
+    "pip" => spell.replace("g", "m")
+    "marigold" => spell.replace("c", "R").replace("r", "c").replace("R", "r")
+    "bram" => spell.replace("d", "H").replace("h", "d").replace("H", "h")
+    else => spell
+  }
+}
+
+fn model_step(spell: Str, letters: Str) -> Text? {
+  for charm in spell.split('.') {
+    (find, some(make)) = charm.cut('-') else panic("a charm has two sides")
+    if letters.cut_text(find) is (before, some(after)) { return "{before}{make}{after}" }
+  }
+
+  none
+}
+
+test "in every voice, each step on stage is a find-and-replace, going forward and back" {
+  reader = each("wizard", "pip", "marigold", "bram")
+  spell = "hd-dh.gd-ddg.cr-c.mh-p.c-g.g-"
+  tab = open_tab("/field?spell={spell}&row=gdhdcrmhdrc&reader={reader}")
+  var rows: List<Text> = ["gdhdcrmhdrc"]
+  while model_step(misread(reader, spell), rows[rows.size - 1]) is some(next) {
+    tab.click("Step forward")
+    expect field(tab) == describe(row(next))
+    rows.push(next)
+  }
+
+  expect rows.size > 3 and headline(tab) == "All quiet."
+  for earlier in reverse rows[..rows.size - 1] {
+    tab.click("Step back")
+    expect field(tab) == describe(row(earlier))
+  }
 }
 
 test "a copied link brings back the spell, the row and the reader" {
@@ -67,6 +106,19 @@ test "a damaged or oversized link still opens" {
   expect book(tab) == ["nobody → nobody"] and field(tab) == "20 ducks"
   tab.click("Add hen to the row")
   expect tab.is_visible("The starting row holds 20 animals at most.") and field(tab) == "20 ducks"
+}
+
+test "a link whose row is mistyped opens on an empty field" {
+  tab = open_tab("/field?spell=d-h&row={each("dxd", "d%F0%9F%A6%86")}")
+  expect book(tab) == ["duck → hen"] and field(tab) == "nobody"
+}
+
+test "each spell on the shelf fits the book, and its row fits the field" {
+  curiosity = each(Curiosity.all)
+  tab = open_tab("/field?spell=p-&row=p")
+  tab.click(curiosity.title)
+  expect book(tab).size == curiosity.spell.split('.').list().size
+  expect field(tab) == describe(row(curiosity.start))
 }
 
 test "borrowing a spell stops the parade, and can be undone" {

@@ -97,6 +97,14 @@ test "the arrow keys work the slider while it has the focus" {
   expect tab.attribute(css("#charm-0-find"), "aria-pressed") == "true"
 }
 
+test "a charm that's undone while it's held can still be let go" {
+  tab = open_tab("/puzzles/hens")
+  write(tab, "d-.h-.")
+  tab.focus(css(".charms li:nth-child({each(1, 3)}) > button"))
+  for key in ["space", "down", "down", "ctrl+z", "space"] { tab.press(key) }
+  expect book(tab).sorted() == ["duck → nobody", "hen → nobody"]
+}
+
 test "a charm can be dragged, and a drag that's called off changes nothing" {
   tab = open_tab("/puzzles/hens")
   write(tab, "d-.h-.p-")

@@ -1,3 +1,4 @@
+import ../rules/charms { Charm }
 import ../rules/notation
 
 fn cast(spell: Str, start: Str) -> Parade { Parade(notation.spell(spell), animals.row(start)) }
@@ -12,6 +13,22 @@ test "the stage shows exactly the row of each step" {
   parade = cast(each("gd-ddg.g-", "hd-dh", "d-dhd", "d-.h-.g-"), "gdhdhd")
   for step, row in parade.rows {
     expect in_reading_order(parade, step).map(actor => actor.animal) == row
+  }
+}
+
+type Bird = Animal where it is :duck | :hen | :goose
+type Few = List<Bird> where it.size <= 4
+type Flock = List<Bird> where it.size <= 20
+
+test "for any spell, the stage shows the row, and no two actors share an id" (
+  pairs: List<(Few, Few)>,
+  start: Flock,
+) {
+  parade = Parade(pairs.map(((find, make)) => Charm { find, make }), start)
+  for step in [0, parade.moves.size / 2, parade.moves.size] {
+    expect in_reading_order(parade, step).map(actor => actor.animal) == parade.rows[step]
+    ids = actors(parade, step).map(actor => actor.id)
+    expect Set.of(ids).size == ids.size
   }
 }
 
