@@ -34,6 +34,7 @@ test "a spell that only fits the examples is caught by a row from the barn, whic
   tab.click("Cast the spell")
   expect status(tab) == "Not yet. The spell goes wrong on a row from the barn."
   expect trial_rows(tab, 5) == ["2 pigs", "2 pigs"] and field(tab) == "2 pigs"
+  expect tab.attribute(css(".request .lineup"), "aria-label") == "2 pigs"
 
   tab.click("Remove charm 1")
   expect trial_rows(tab, 5) == ["2 pigs", "2 pigs"] and marks(tab, 5) == []
@@ -77,6 +78,20 @@ test "picking a failed row plays it in the voice that fails" {
   expect field(tab) == "3 moose"
   wait(20s)
   expect headline(tab) == "Too many moose!"
+}
+
+test "casting keeps a failing row on stage, but leaves a passing one for the first failure" {
+  tab = open_tab("/puzzles/ducks")
+  write(tab, "dd-d.p-")
+  tab.click(css(".trials li:nth-child(4) button"))
+  tab.click("Cast the spell")
+  expect status(tab) == "Not yet. The spell goes wrong on row 4."
+  expect field(tab) == "pig, duck, pig, 2 ducks"
+
+  tab.click(css(".trials li:nth-child(2) button"))
+  tab.click("Cast the spell")
+  expect status(tab) == "Not yet. The spell goes wrong on row 3."
+  expect field(tab) == "2 ducks, pig, 4 ducks"
 }
 
 test "an edit takes the verdict away" {
@@ -126,6 +141,7 @@ test "an apprentice isn't blamed for a spell that's wrong as it's written" {
     "Bram swaps “duck” and “hen”.",
   ]
   write(tab, "c-")
+  expect tab.is_visible("Bram reads charm 1")
   tab.click("Cast the spell")
   expect status(tab) == "Not yet. The spell goes wrong on row 1."
   expect marks(tab, 4) == ["The wizard passes", "Pip passes", "Marigold fails", "Bram passes"]

@@ -54,6 +54,19 @@ test "removing a charm and starting over can both be undone" {
   expect book(tab) == ["goose → 2 ducks"]
 }
 
+test "every kind of edit is saved" {
+  tab = open_tab("/puzzles/hens")
+  write(tab, "d-h.p-")
+  before = book(tab)
+  keys = each("p", "left backspace", "n", "ctrl+z", "ctrl+z ctrl+z ctrl+shift+z", "space up space")
+  if keys.starts_with("space") { tab.focus(css(".charms li:nth-child(2) > button")) }
+  for key in keys.words() { tab.press(key) }
+
+  after = book(tab)
+  tab.reload()
+  expect after != before and book(tab) == after
+}
+
 test "reordering the charms changes which is read first" {
   tab = open_tab("/puzzles/doubling")
   write(tab, "g-.gd-ddg")
