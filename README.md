@@ -39,44 +39,84 @@ Decided here:
   "duck" and "hen".
 - A spell has to pass as the wizard reads it too. Otherwise a swap could be beaten just by writing
   the wrong word.
-- A puzzle's tests are the four rows on show, and every row up to some length that fits its story.
+- A puzzle's tests are the four rows on show, and those in its barn, which the table below gives.
 - A spell that hasn't stopped is called off, and fails, when it repeats a row, has more than 120
   animals, or has taken 400 steps.
 - A spell has up to 12 charms, with up to 4 animals on a side. A charm with nothing to find never
   applies, and isn't counted.
 - If two tabs edit the same puzzle, the later edit's spell is the one that's saved.
 
+A barn has every row that fits the puzzle's story, from one animal up to the longest.
+
+| Puzzle | Its rows | Longest |
+|-|-|-:|
+| No more hens, A bad influence | Ducks, hens and pigs | 4 |
+| Too many ducks | Ducks and pigs | 6 |
+| Ducks first, A single goose | Ducks and hens | 6 |
+| Not enough ducks, Eggs for breakfast | A goose, then any ducks | 13 |
+| Moose on the loose | Moose | 8 |
+| One friend each | A goose, then any ducks, hens and geese | 5 |
+| Back of the line | A cat, then ducks and hens, with at least one bird | 7 |
+| A single cat | Ducks, hens and cats, with at least one cat | 4 |
+| The rat catcher | A cat, then any ducks and rats | 7 |
+| Times tables | Cats, then hens, with at least one of each | 8 |
+| The election | Ducks and hens, with more ducks | 7 |
+| Follow the leader | A goose and a duck, then any ducks and hens | 8 |
+| About face | A cat, then any ducks and hens | 7 |
+
 ## What's proved
 
-These hold for every spell and every row. The claims are in site/src/rules, and in
-site/src/book/draft.stet.
+These hold for every spell and every row. The claims are in site/src/rules, site/src/book/draft.stet
+and site/src/stage/speech.stet. They're about the rules' functions, and not the views and handlers
+that call them, and they say nothing of a call that panics.
 
 - Every step in a parade's record uses the first charm that applies, at its leftmost match, and
   leaves the animals on either side as they were.
-- Working out a parade always ends. It's said to have stopped exactly when no charm applies. It's
-  said to loop only if a row has repeated, and is otherwise called off only at one of the two limits.
+- Working out a parade always ends. It's said to have stopped exactly when no charm applies. It never
+  goes on past a repeated row, a row of more than 120 animals, or step 400, and is called off for
+  nothing else.
 - A reader says each word in one way, wherever it stands in a spell. The wizard makes no mistakes,
-  and each apprentice's are all between the same two words.
-- The judge passes a spell if and only if, for each test and each reader that it's given, the spell
-  as read stops within the limits on exactly the requested row.
-- Recording a win never loses an earlier one, or makes it worse.
-- The spellbook keeps to its limits, and moving a charm neither drops nor repeats one.
+  and each apprentice makes just the one that's given above.
+- The wizard reads in every chapter. Each apprentice reads in their own and at the fair.
+- A spell wins a puzzle if and only if, on every one of that puzzle's tests and for every one of its
+  readers, the spell as read stops within the limits on exactly the requested row. If it loses, the
+  judge names a row and a reader that do fail. What those tests and requested rows are is only tested.
+- A reader's closing remark is a happy one exactly when the parade has stopped on the requested row.
+- Only recording such a win changes a player's rosettes, and only for the puzzle that was won. No
+  win is lost or made worse. A rosette is gold exactly when the shortest winning spell has no more
+  finished charms than the wizard's. Keeping all this in the browser is only tested.
+- A spell that's written out for a link, or kept for a puzzle, reads back the same. Keeping one leaves
+  the other puzzles' spells alone.
+- The spellbook accepts a spell exactly when it has at most 12 charms and 4 animals on a side, and
+  holds it unchanged. An empty spell becomes one blank charm. No edit takes it past those limits.
+- Writing or erasing an animal changes only the side at the cursor. Adding, removing or moving a
+  charm leaves the others as they were, and in their order. Moving the cursor changes no charm.
+
+The compiler also checks that only saved.stet and sound.stet use the browser's storage.
 
 ## What's only tested
 
-- That the page gives the judge the right spell, tests and readers, and only awards a rosette for a
-  pass. One test plays the whole game through the page.
-- That each puzzle's requested rows match its words, that it can be solved in the wizard's number of
-  charms, and that the apprentice ruins the wizard's draft. A shorter spell may exist.
-- All that's drawn: the stage, the chart, the marks and the figures.
-- Editing, undo, dragging, the keys, saving, links, and fitting a phone.
+- That the page hands the judge the spell and the puzzle that are on screen, and shows its verdict
+  only for those. One test plays the whole game through the page, and another casts a spell that fails
+  only on a puzzle's last row.
+- That each barn has just the rows in the table above. The test goes through every short row.
+- That each puzzle's requested rows match its words. The 64 on show were worked out by hand, and every
+  row is compared with a second version of the request, which works on text.
+- That each puzzle is in the right chapter, that it can be solved in the wizard's number of charms,
+  and that the apprentice ruins the wizard's draft. A shorter spell may exist.
+- That spells and wins reach the browser's storage and come back, with two tabs open too, and that a
+  game saved by the first version still opens. Browsers have no lock on that storage, so if two tabs
+  save within a few milliseconds, one change may be lost.
+- That the stage plays the chosen row in the chosen voice, and all that's drawn: the animals, the
+  chart, the marks and the figures.
+- That the buttons, the keys and dragging make the right edit. Undo, links, and fitting a phone.
 - Which words are spoken, and that each step makes a noise. Nobody has listened to either.
 
 ## The code
 
 | In site/src | |
 |-|-|
-| rules/ | Charms, parades, readers, the judge, the puzzles and progress, with no vars or views |
+| rules/ | Charms, parades, readers, the judge, the puzzles, wins and progress, with no vars or views |
 | book/ | The spellbook, and the draft that it edits |
 | stage/ | The parade, its playback and its chart |
 | field/ | The open field |
