@@ -44,7 +44,8 @@ Decided here:
   animals, or has taken 400 steps.
 - A spell has up to 12 charms, with up to 4 animals on a side. A charm with nothing to find never
   applies, and isn't counted.
-- If two tabs edit the same puzzle, the later edit's spell is the one that's saved.
+- Two tabs on the same puzzle show the same spell. Undo takes back the latest change, whichever tab
+  made it.
 
 A barn has every row that fits the puzzle's story, from one animal up to the longest.
 

@@ -4,7 +4,6 @@ import ./book/spellbook { Spellbook }
 import ./brief { Brief }
 import ./examining { examiner }
 import ./rules/animals
-import ./rules/charms { Spell }
 import ./rules/notation
 import ./rules/parade { Parade }
 import ./rules/puzzles { Puzzle }
@@ -18,14 +17,15 @@ import ./workshop { Workshop }
 pub view PuzzleScreen(puzzle: Puzzle) {
   live kinds = animals.row(puzzle.tray)
   live starter = notation.spell(puzzle.starter)
-  live book = editor(saved.current.spell(puzzle), on.change: keep(value))
+  live book = editor(saved.current.spell(puzzle), on.change: saved.keep_spell(puzzle, value))
   live exam = examiner(puzzle, @book.spell)
   live trial = @exam.trials[@exam.watched]
   live parade = Parade(@exam.reader.read_aloud(@book.spell), @trial.start)
   live show = player(@parade)
 
-  fn keep(spell: Spell) {
-    saved.keep_spell(puzzle, spell)
+  task rewind {
+    restart on @book.spell
+
     @show.seek(0)
   }
 

@@ -1,5 +1,6 @@
-import test_tabs { BrowserTab, open_tab }
-import ./helpers { SilentSpeaker, book, write }
+import random
+import test_tabs { BrowserTab, css, open_tab, wait }
+import ./helpers { SilentSpeaker, book, field, status, write }
 import ./speaker { Speaker }
 
 with test_tabs, Speaker = SilentSpeaker {}
@@ -16,6 +17,40 @@ test "a key in a tab that was left open doesn't wipe out the spell that another 
   expect book(idle) == ["duck, hen → 2 ducks", "hen, duck → 2 ducks"]
 }
 
+test "another tab's edit rewinds the parade and takes the verdict away" {
+  (first, second) = (open_tab("/puzzles/hens"), open_tab("/puzzles/hens"))
+  write(first, "h-d")
+  first.click("Cast the spell")
+  wait(1100ms)
+  second.press("h")
+  wait(5s)
+  expect field(first) == "hen, duck, hen, pig, hen" and first.count(css(".victory")) == 0
+  expect status(first).starts_with("The spell has to work")
+}
+
+test "another tab's work on another puzzle leaves the cursor and Redo alone" {
+  (first, second) = (open_tab("/puzzles/hens"), open_tab("/puzzles/ducks"))
+  write(first, "h-dp")
+  first.click("Undo")
+  write(second, "dd-d")
+  second.click("Cast the spell")
+  expect first.is_enabled("Redo")
+  first.press("h")
+  expect book(first) == ["hen → duck, hen"]
+}
+
+test "a spell that can't be saved stays in the book, and is saved once there's room" {
+  tab = open_tab("/puzzles/hens")
+  write(tab, "h-")
+  tab.set_storage_full(true)
+  tab.press("d")
+  wait(1s)
+  expect book(tab) == ["hen → duck"]
+  tab.set_storage_full(false)
+  tab.press("p")
+  expect book(open_tab("/puzzles/hens")) == ["hen → duck, pig"]
+}
+
 type Step =
   | duck
   | goose
@@ -28,9 +63,6 @@ type Step =
   | undo
   | redo
   | cast
-
-type Turn { is_first_tab: Bool, step: Step }
-type Turns = List<Turn> where it.size <= 8
 
 fn take_step(tab: BrowserTab, step: Step) {
   match step {
@@ -48,23 +80,22 @@ fn take_step(tab: BrowserTab, step: Step) {
   }
 }
 
-test "whatever two tabs do, both show the saved spell, and each change to it can be taken back" (
-  turns: Turns,
-) {
+test "whatever two tabs do, both show the saved spell, and each change to it can be taken back" {
   set_time_limit(120s)
+  var dice = random.new(each(1, 2, 3))
   (first, second) = (open_tab("/puzzles/moose"), open_tab("/puzzles/moose"))
-  for turn in turns {
-    (tab, other) = if turn.is_first_tab { (first, second) } else { (second, first) }
+  for _ in 0..60 {
+    (tab, other) = if dice.below(2) == 0 { (first, second) } else { (second, first) }
+    step = Step.all[dice.below(Step.all.size)]
     before = book(other)
-    take_step(tab, turn.step)
+    take_step(tab, step)
     after = book(tab)
     expect book(other) == after
     if after == before { continue }
 
-    (back, again) = if turn.step == :undo { ("Redo", "Undo") } else { ("Undo", "Redo") }
-    tab.click(back)
+    take_step(tab, if step == :undo { :redo } else { :undo })
     expect book(tab) == before and book(other) == before
-    tab.click(again)
+    take_step(tab, if step == :undo { :undo } else { :redo })
   }
 
   expect book(open_tab("/puzzles/moose")) == book(first)

@@ -109,20 +109,20 @@ test "two tabs both keep their wins" {
   expect tally(first) == "2/16" and tally(second) == "2/16"
 }
 
-test "when two tabs edit one puzzle, the later edit's spell is saved" {
+test "when two tabs edit one puzzle, each edit builds on the one before" {
   (first, second) = (open_tab("/puzzles/hens"), open_tab("/puzzles/hens"))
   write(second, "p-")
   write(first, "h-d")
   expect book(open_tab("/puzzles/hens")) == ["hen → duck"]
   second.press("h")
   first.reload()
-  expect book(first) == ["pig → hen"]
+  expect book(first) == ["2 hens → duck"]
 }
 
 test "a tab that was open already can't spoil another's gold" {
   (first, second) = (open_tab("/puzzles/hens"), open_tab("/puzzles/hens"))
-  write(second, "hh-dd.h-d")
   cast(first, "h-d")
+  write(second, "hh-dd.h-d")
   second.click("Cast the spell")
   expect status(second) == "All 121 rows came out right."
   second.click("Clear")

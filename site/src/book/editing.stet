@@ -17,14 +17,25 @@ pub type Edit =
 
 pub fn slot_id(slot: Slot) -> HtmlName { "charm-{slot.line}-{slot.side.name}" }
 
-// `first` is the spell to begin with. `on.change` hears each new spell, but not the cursor's moves.
-pub helper editor(first: Spell, on.change: Spell) {
+fn open(spell: Spell) -> Draft { Draft.of(spell) else Draft.blank() }
+
+// `kept` is the spell as it's saved, or as the address has it. `on.change` hears each spell that's
+// written here, and has to keep it.
+pub helper editor(kept: Spell, on.change: Spell) {
   var history = undo.History<Draft>.new()
-  pub var draft = Draft.of(first) else Draft.blank()
+  pub var draft = open(kept)
 
   pub live spell = @draft.spell()
   pub live can_undo = @history.can_undo()
   pub live can_redo = @history.can_redo()
+
+  // Another tab, a link or Back can change what's kept. That's a step to undo, like any other. It
+  // isn't passed to `on.change`, since saving it again could overwrite that tab's next edit.
+  task follow_kept {
+    restart on kept
+
+    if open(kept).spell() != @spell { @history.change(edit @draft, it => it = open(kept)) }
+  }
 
   pub fn select(slot: Slot) { @draft.select(slot) }
 
@@ -45,7 +56,7 @@ pub helper editor(first: Spell, on.change: Spell) {
       :add_charm => @history.change(edit @draft, it => it.add_charm())
       :remove_charm(index) => @history.change(edit @draft, it => it.remove_charm(index))
       :move_charm(from, to) => @history.change(edit @draft, it => it.move_charm(from, to))
-      :replace(other) => @history.change(edit @draft, it => it = Draft.of(other) else Draft.blank())
+      :replace(other) => @history.change(edit @draft, it => it = open(other))
       :undo => @history.undo(edit @draft)
       :redo => @history.redo(edit @draft)
     }

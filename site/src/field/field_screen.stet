@@ -19,13 +19,8 @@ pub view FieldScreen(edit spell: Text, edit row: Text, edit reader: Reader) {
   live parade = Parade(@reader.read_aloud(@book.spell), @start)
   live show = player(@parade)
 
-  // The address can also change from outside, by a link or by Back.
-  task follow_address {
-    restart on @spell, @row, @reader
-
-    if notation.write(@book.spell) != @spell {
-      @book.apply(:replace(notation.parse(@spell) else []))
-    }
+  task rewind {
+    restart on @book.spell, @start, @reader
 
     @show.seek(0)
   }
