@@ -22,7 +22,7 @@ the stage has a column for every step, and dragging along it rewinds the parade.
 
 A spell that passes wins a rosette, which is gold if it has no more charms than the wizard's own.
 Puzzles can be played in any order. Your spells and rosettes are saved in the browser. The open
-field's spell is kept only in its address.
+field's spell and starting row are kept only in its address, and Undo covers both.
 
 ## The rules
 

@@ -1,5 +1,5 @@
 // One puzzle: its request, the spellbook, the parade and the tests.
-import ./book/editing { editor }
+import ./book/editing { Work, editor }
 import ./book/spellbook { Spellbook }
 import ./brief { Brief }
 import ./examining { examiner }
@@ -17,7 +17,8 @@ import ./workshop { Workshop }
 pub view PuzzleScreen(puzzle: Puzzle) {
   live kinds = animals.row(puzzle.tray)
   live starter = notation.spell(puzzle.starter)
-  live book = editor(saved.current.spell(puzzle), on.change: saved.keep_spell(puzzle, value))
+  live kept = Work { spell: saved.current.spell(puzzle) }
+  live book = editor(@kept, on.change: saved.keep_spell(puzzle, value.spell))
   live exam = examiner(puzzle, @book.spell)
   live trial = @exam.trials[@exam.watched]
   live parade = Parade(@exam.reader.read_aloud(@book.spell), @trial.start)
@@ -52,9 +53,9 @@ pub view PuzzleScreen(puzzle: Puzzle) {
         due={@parade.moves.get(@show.step)?.charm}
         on.cast={cast()}
       >
-        <button class="ghost small" on.click={@book.apply(:replace([]))}>"Clear"</button>
+        <button class="ghost small" on.click={@book.apply(:set_spell([]))}>"Clear"</button>
         if not @starter.is_empty() {
-          <button class="ghost small" on.click={@book.apply(:replace(@starter))}>
+          <button class="ghost small" on.click={@book.apply(:set_spell(@starter))}>
             "Start over"
           </button>
         }

@@ -1,9 +1,12 @@
-// Keeps a draft while it's edited, with its undo history.
+// Keeps a player's work while it's edited, with its undo history.
 import extra/undo
 import widgets/toasts
-import ../rules/animals { Animal }
+import ../rules/animals { Animal, Row }
 import ../rules/charms { Spell }
 import ./draft { Draft, Slot, max_side }
+
+// All that a player can make on a screen. Only the open field has a row to start from.
+pub data Work { spell: Spell, start: Row = [] }
 
 pub type Edit =
   | write(Animal)
@@ -11,21 +14,32 @@ pub type Edit =
   | add_charm
   | remove_charm(Size)
   | move_charm(from: Size, to: Size)
-  | replace(Spell)
+  | set_spell(Spell)
+  | set_start(Row)
+  | set_work(Work)
   | undo
   | redo
 
 pub fn slot_id(slot: Slot) -> HtmlName { "charm-{slot.line}-{slot.side.name}" }
 
-fn open(spell: Spell) -> Draft { Draft.of(spell) else Draft.blank() }
+// The work with its cursor, which Undo brings back too.
+data Sheet { draft: Draft, start: Row }
 
-// `kept` is the spell as it's saved, or as the address has it. `on.change` hears each spell that's
-// written here, and has to keep it.
-pub helper editor(kept: Spell, on.change: Spell) {
-  var history = undo.History<Draft>.new()
-  pub var draft = open(kept)
+fn Sheet.new(work: Work) -> Sheet {
+  Sheet { draft: Draft.of(work.spell) else Draft.blank(), start: work.start }
+}
 
+fn Sheet.work(self) -> Work { Work { spell: @draft.spell(), start: @start } }
+
+// `kept` is the work as it's saved, or as the address has it. `on.change` hears each change that's
+// made here, and has to keep it.
+pub helper editor(kept: Work, on.change: Work) {
+  var history = undo.History<Sheet>.new()
+  var sheet = Sheet(kept)
+
+  pub live draft = @sheet.draft
   pub live spell = @draft.spell()
+  pub live start = @sheet.start
   pub live can_undo = @history.can_undo()
   pub live can_redo = @history.can_redo()
 
@@ -34,13 +48,13 @@ pub helper editor(kept: Spell, on.change: Spell) {
   task follow_kept {
     restart on kept
 
-    if open(kept).spell() != @spell { @history.change(edit @draft, it => it = open(kept)) }
+    if Sheet(kept).work() != @sheet.work() { @history.change(edit @sheet, it => it = Sheet(kept)) }
   }
 
-  pub fn select(slot: Slot) { @draft.select(slot) }
+  pub fn select(slot: Slot) { @sheet.draft.select(slot) }
 
   pub fn move_cursor(by: Int) {
-    @draft.move_cursor(by)
+    @sheet.draft.move_cursor(by)
     Window.focus(slot_id(@draft.cursor))
   }
 
@@ -49,19 +63,25 @@ pub helper editor(kept: Spell, on.change: Spell) {
       toasts.show("Each side of a charm holds {max_side} animals at most.")
     }
 
-    before = @draft.spell()
+    before = @sheet
     match change {
-      :write(animal) => @history.change(edit @draft, it => it.write(animal))
-      :erase => @history.change(edit @draft, it => it.erase())
-      :add_charm => @history.change(edit @draft, it => it.add_charm())
-      :remove_charm(index) => @history.change(edit @draft, it => it.remove_charm(index))
-      :move_charm(from, to) => @history.change(edit @draft, it => it.move_charm(from, to))
-      :replace(other) => @history.change(edit @draft, it => it = open(other))
-      :undo => @history.undo(edit @draft)
-      :redo => @history.redo(edit @draft)
+      :write(animal) => @sheet.draft.write(animal)
+      :erase => @sheet.draft.erase()
+      :add_charm => @sheet.draft.add_charm()
+      :remove_charm(index) => @sheet.draft.remove_charm(index)
+      :move_charm(from, to) => @sheet.draft.move_charm(from, to)
+      :set_spell(other) => @sheet = Sheet(Work { spell: other, start: @start })
+      :set_start(row) => @sheet.start = row
+      :set_work(work) => @sheet = Sheet(work)
+      :undo => @history.undo(edit @sheet)
+      :redo => @history.redo(edit @sheet)
     }
 
     if change == :add_charm { Window.focus(slot_id(@draft.cursor)) }
-    if @spell != before { on.change(@spell) }
+
+    // A step that only moved the cursor would throw away what Redo holds, for nothing.
+    if @sheet.work() == before.work() { return }
+    if change is not :undo | :redo { @history.record(before) }
+    on.change(@sheet.work())
   }
 }

@@ -1,7 +1,7 @@
 // The open field: any spell, on any row, with any reader. All three are kept in the address.
 import browser
 import widgets/toasts
-import ../book/editing { editor }
+import ../book/editing { Work, editor }
 import ../book/spellbook { Spellbook }
 import ../rules/animals { Animal, Row }
 import ../rules/notation
@@ -14,15 +14,20 @@ import ./curiosities { Curiosity }
 import ./starting_row { StartingRow, max_start }
 
 pub view FieldScreen(edit spell: Text, edit row: Text, edit reader: Reader) {
-  live book = editor(notation.parse(@spell) else [], on.change: @spell = notation.write(value))
-  live start = read_start(@row)
-  live parade = Parade(@reader.read_aloud(@book.spell), @start)
+  live linked = Work { spell: notation.parse(@spell) else [], start: read_start(@row) }
+  live book = editor(@linked, on.change: keep(value))
+  live parade = Parade(@reader.read_aloud(@book.spell), @book.start)
   live show = player(@parade)
 
   task rewind {
-    restart on @book.spell, @start, @reader
+    restart on @book.spell, @book.start, @reader
 
     @show.seek(0)
+  }
+
+  fn keep(work: Work) {
+    @spell = notation.write(work.spell)
+    @row = animals.letters(work.start)
   }
 
   fn cast() {
@@ -32,8 +37,8 @@ pub view FieldScreen(edit spell: Text, edit row: Text, edit reader: Reader) {
   }
 
   fn load(curiosity: Curiosity) {
-    @book.apply(:replace(notation.spell(curiosity.spell)))
-    @row = curiosity.start
+    work = Work { spell: notation.spell(curiosity.spell), start: animals.row(curiosity.start) }
+    @book.apply(:set_work(work))
   }
 
   <Workshop editor={@book} kinds={Animal.all} on.cast={cast()}>
@@ -56,7 +61,7 @@ pub view FieldScreen(edit spell: Text, edit row: Text, edit reader: Reader) {
         due={@parade.moves.get(@show.step)?.charm}
         on.cast={cast()}
       >
-        <button class="ghost small" on.click={@book.apply(:replace([]))}>"Clear"</button>
+        <button class="ghost small" on.click={@book.apply(:set_spell([]))}>"Clear"</button>
         <button class="ghost small" on.click={await copy_link()}>"Copy link"</button>
       </Spellbook>
     </div>
@@ -70,7 +75,7 @@ pub view FieldScreen(edit spell: Text, edit row: Text, edit reader: Reader) {
         reader={@reader}
         on.choose={@reader = value}
       />
-      <StartingRow row={@start} on.change={@row = animals.letters(value)}/>
+      <StartingRow row={@book.start} on.change={@book.apply(:set_start(value))}/>
     </div>
   </Workshop>
 }
