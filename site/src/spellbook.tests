@@ -110,6 +110,14 @@ test "the arrow keys work the slider while it has the focus" {
   expect tab.attribute(css("#charm-0-find"), "aria-pressed") == "true"
 }
 
+test "the arrow keys still move the cursor after the parade has been played" {
+  tab = open_tab("/puzzles/hens")
+  write(tab, "h-d")
+  tab.click("Play")
+  for key in ["left", "p"] { tab.press(key) }
+  expect book(tab) == ["hen, pig → duck"]
+}
+
 test "a charm that's undone while it's held can still be let go" {
   tab = open_tab("/puzzles/hens")
   write(tab, "d-.h-.")
