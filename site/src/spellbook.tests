@@ -118,6 +118,37 @@ test "the arrow keys still move the cursor after the parade has been played" {
   expect book(tab) == ["hen, pig → duck"]
 }
 
+test "the book takes the arrow keys from every button but the readers' tabs" {
+  set_time_limit(120s)
+  tab = open_tab(each("/puzzles/moose", "/field?spell=m-ggg&row=mm"))
+  tab.click("Step forward")
+  var tried = List<Text>()
+  tab.focus("Too Many Ducks")
+  for _ in 0..80 {
+    if tab.is_focused("Step") { break }
+
+    // The sides of the charms are left out, since the cursor follows their focus.
+    if tab.count(css(":is(a, button):focus:not(.slot, [role=tab])")) == 1 {
+      name = tab.name_of(css(":focus"))
+      tab.press("right")
+      expect tab.is_focused(css(".slot[aria-pressed=true]"))
+      tab.press("left")
+      tried.push(name)
+      tab.focus(name)
+    }
+
+    tab.press("tab")
+  }
+
+  expect ["Puzzles", "Cast the spell", "Hear it", "Rewind", "Play"].all(name => tried.has(name))
+}
+
+test "the arrow keys choose a reader while the tabs have the focus" {
+  tab = open_tab("/puzzles/moose")
+  tab.press_in("Pip", "left")
+  expect tab.is_visible("The wizard reads charm 1") and tab.is_focused("The wizard")
+}
+
 test "a charm that's undone while it's held can still be let go" {
   tab = open_tab("/puzzles/hens")
   write(tab, "d-.h-.")
