@@ -21,6 +21,7 @@ pub view Record(parade: Parade, player: player) {
       <div class="chart" style.--columns={parade.rows.size} style.--step={player.step}>
         <Columns parade={parade}/>
         <div class="needle"></div>
+        // The slider needs the arrow keys, which would otherwise move the spellbook's cursor.
         <input
           type="range"
           aria-label="Step"
@@ -29,6 +30,7 @@ pub view Record(parade: Parade, player: player) {
           max={player.last_step}
           value={player.step}
           on.input={player.seek(value)}
+          on.keydown={if event.key.starts_with("Arrow") { event.stop_propagation() }}
         />
       </div>
     </div>

@@ -19,15 +19,13 @@ pub view Theater(
   on.choose: Reader,
   children: view(),
 ) {
-  // The tabs and the slider need the arrow keys, which would otherwise move the spellbook's cursor.
-  <section
-    id="theater"
-    class="theater"
-    aria-label="Parade"
-    on.keydown={if event.key.starts_with("Arrow") { event.stop_propagation() }}
-  >
+  <section id="theater" class="theater" aria-label="Parade">
     if voices.size > 1 {
-      <div class="voices dark">
+      // The tabs need the arrow keys, which would otherwise move the spellbook's cursor.
+      <div
+        class="voices dark"
+        on.keydown={if event.key.starts_with("Arrow") { event.stop_propagation() }}
+      >
         <small class="wide-only">"Read by"</small>
         <tabs.Tabs
           id="voices"
