@@ -162,6 +162,21 @@ test "winning the last puzzle first leads back to the others" {
   expect tab.texts(css("h1")) == ["No more hens"]
 }
 
+// Opens a puzzle in a game in which all the others have been won, apart from those in `also_left`.
+fn open_late_game(puzzle: Puzzle, also_left: [Puzzle]) -> BrowserTab {
+  won = Puzzle.all.filter(other => other != puzzle and not also_left.has(other))
+  counts = won.map(other => "\"{other.name}\": 12").join(", ")
+  tab = open_tab("/puzzles/{puzzle.name}")
+  tab.store(:local, "progress", "\{\"fewest_charms\": \{{counts}}}")
+  tab
+}
+
+test "a player who leaves the first puzzle until last is told that the game is won" {
+  tab = open_late_game(:hens, [])
+  cast(tab, "h-d")
+  expect tally(tab) == "16/16" and banner(tab)[0] == "Best in show! Every puzzle is solved."
+}
+
 test "damaged storage gives a fresh game" {
   tab = open_tab("/")
   tab.store(:local, "progress", "[not json")
