@@ -177,6 +177,18 @@ test "a player who leaves the first puzzle until last is told that the game is w
   expect tally(tab) == "16/16" and banner(tab)[0] == "Best in show! Every puzzle is solved."
 }
 
+test "whichever puzzle is left until last, the ending comes with it and not before" {
+  set_time_limit(120s)
+  last = each(Puzzle.all)
+  before = last.next() else Puzzle.all[0]
+  tab = open_late_game(before, [last])
+  cast(tab, solution(before))
+  expect tally(tab) == "15/16" and banner(tab)[0] == "The spell holds!"
+  tab.click("Too Many Ducks")
+  cast(tab, solution(last))
+  expect tally(tab) == "16/16" and banner(tab)[0] == "Best in show! Every puzzle is solved."
+}
+
 test "damaged storage gives a fresh game" {
   tab = open_tab("/")
   tab.store(:local, "progress", "[not json")

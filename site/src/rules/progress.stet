@@ -68,6 +68,9 @@ pub fn rosette_for(puzzle: Puzzle, charm_count: Int) -> Rosette {
 pub fn Progress.solved_count(self) -> Int { Puzzle.all.count(puzzle => @best(puzzle) is not none) }
 
 pub fn Progress.first_unsolved(self) -> Puzzle? {
+  claim (result is none) == (every puzzle: Puzzle { @best(puzzle) is not none })
+  claim if result is some(puzzle) { @best(puzzle) is none }
+
   Puzzle.all.first_where(puzzle => @best(puzzle) is none)
 }
 
