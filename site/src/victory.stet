@@ -8,7 +8,8 @@ import ./sound
 
 pub view Victory(win: Win) {
   live charm_count = progress.count_charms(win.spell)
-  live onward = win.puzzle.next() else saved.current.first_unsolved()
+  live unsolved = saved.current.first_unsolved()
+  live onward = win.puzzle.next() else @unsolved
 
   task celebrate { sound.fanfare() }
 
@@ -16,7 +17,7 @@ pub view Victory(win: Win) {
     <span class="prize"><Prize rosette={progress.rosette_for(win.puzzle, @charm_count)}/></span>
     <p>
       <b>
-        if @onward is none { "Best in show! Every puzzle is solved." } else { "The spell holds!" }
+        if @unsolved is none { "Best in show! Every puzzle is solved." } else { "The spell holds!" }
       </b>
       <span>
         "{@charm_count.with_noun("charm", "charms")}. {against_par(@charm_count, win.puzzle.par)}"
