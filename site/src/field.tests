@@ -1,4 +1,4 @@
-import test_tabs { css, open_tab, wait }
+import test_tabs { BrowserTab, css, open_tab, wait }
 import ./field/curiosities { Curiosity }
 import ./helpers { SilentSpeaker, book, field, headline, write }
 import ./rules/animals { describe, row }
@@ -111,6 +111,14 @@ test "a damaged or oversized link still opens" {
 test "a link whose row is mistyped opens on an empty field" {
   tab = open_tab("/field?spell=d-h&row={each("dxd", "d%F0%9F%A6%86")}")
   expect book(tab) == ["duck → hen"] and field(tab) == "nobody"
+}
+
+fn warnings(tab: BrowserTab) -> List<Text> { tab.texts(css(".brief [role=alert]")) }
+
+test "a link that was pasted with a full stop says why its book is blank" {
+  tab = open_tab("/field?spell=gd-ddg.g-.")
+  expect book(tab) == ["nobody → nobody"]
+  expect warnings(tab) == ["This link’s spell couldn’t be opened, so the book is blank."]
 }
 
 test "each spell on the shelf fits the book, and its row fits the field" {
