@@ -121,6 +121,54 @@ test "a link that was pasted with a full stop says why its book is blank" {
   expect warnings(tab) == ["This link’s spell couldn’t be opened, so the book is blank."]
 }
 
+// The letters of the animals that are drawn in the field.
+fn drawn_row(tab: BrowserTab) -> Text {
+  List
+    .filled_by(tab.count(css(".actor")), i => {
+      name = tab.attribute(css(".actor:nth-child({i + 1}) .creature"), "data-animal") else "?"
+      "{name.first_bytes(1)}"
+    })
+    .join("")
+}
+
+test "a link warns of each part that isn't shown as it was sent, and of no other" {
+  set_time_limit(120s)
+
+  // Each good part is at a limit, and each bad one is past it or has a slip.
+  (spell, is_spell_good) = each(
+    ("", true),
+    ("-", true),
+    ("dhgm-crpd" + ".d-".repeat(11), true),
+    ("d-" + ".d-".repeat(12), false),
+    ("d-ddddd", false),
+    ("d-h.d", false),
+    ("D-H", false),
+  )
+  tab = open_tab("/field")
+  for letters in ["", "dh".repeat(10), "dh".repeat(10) + "p", "dxd"] {
+    tab.visit("/field?spell={spell}&row={letters}")
+    said = warnings(tab).join(" ")
+    expect said.contains("spell") == not is_spell_good
+    expect said.contains("row") == (drawn_row(tab) != letters)
+  }
+}
+
+test "a link warns of a reader that nobody knows" {
+  tab = open_tab("/field?reader=pip")
+  expect warnings(tab) == []
+  tab.visit("/field?reader=pi")
+  expect warnings(tab) == ["This link’s reader isn’t known here, so the wizard reads."]
+  tab.click("Bram")
+  expect warnings(tab) == []
+}
+
+test "a link's warnings go once the player has written something" {
+  tab = open_tab("/field?spell=d&row=x")
+  expect warnings(tab).size == 2
+  tab.press("h")
+  expect warnings(tab) == []
+}
+
 test "each spell on the shelf fits the book, and its row fits the field" {
   curiosity = each(Curiosity.all)
   tab = open_tab("/field?spell=p-&row=p")
