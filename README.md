@@ -22,7 +22,8 @@ the stage has a column for every step, and dragging along it rewinds the parade.
 
 A spell that passes wins a rosette, which is gold if it has no more charms than the wizard's own.
 Puzzles can be played in any order. Your spells and rosettes are saved in the browser. The open
-field's spell and starting row are kept only in its address, and Undo covers both.
+field's spell and starting row are kept only in its address, and Undo covers both. If a link is
+damaged or too large, the field says which part it couldn't open.
 
 ## The rules
 

@@ -1,9 +1,10 @@
 // The open field: any spell, on any row, with any reader. All three are kept in the address.
 import browser
+import router
 import widgets/toasts
 import ../book/editing { Work, editor }
 import ../book/spellbook { Spellbook }
-import ../rules/animals { Animal, Row }
+import ../rules/animals { Animal }
 import ../rules/notation
 import ../rules/parade { Parade }
 import ../rules/readers { Reader }
@@ -11,11 +12,12 @@ import ../stage/playback { player }
 import ../stage/theater { Theater }
 import ../workshop { Workshop }
 import ./curiosities { Curiosity }
-import ./starting_row { StartingRow, max_start }
+import ./links
+import ./starting_row { StartingRow }
 
 pub view FieldScreen(edit spell: Text, edit row: Text, edit reader: Reader) {
-  live linked = Work { spell: notation.parse(@spell) else [], start: read_start(@row) }
-  live book = editor(@linked, on.change: keep(value))
+  live link = links.open(@spell, @row, router.query("reader"))
+  live book = editor(@link.work, on.change: keep(value))
   live parade = Parade(@reader.read_aloud(@book.spell), @book.start)
   live show = player(@parade)
 
@@ -47,6 +49,7 @@ pub view FieldScreen(edit spell: Text, edit row: Text, edit reader: Reader) {
       <section class="brief paper">
         <h1>"The open field"</h1>
         <p>"No requests and no tests. Write what you like, or borrow from the wizard’s shelf."</p>
+        for warning in @link.warnings { <p class="alert warning" role="alert">{warning}</p> }
         <div class="row shelf">
           for curiosity in Curiosity.all {
             <button class="small" on.click={load(curiosity)}>{curiosity.title}</button>
@@ -78,13 +81,6 @@ pub view FieldScreen(edit spell: Text, edit row: Text, edit reader: Reader) {
       <StartingRow row={@book.start} on.change={@book.apply(:set_start(value))}/>
     </div>
   </Workshop>
-}
-
-// A link may have been mistyped, or made by hand with a huge row.
-fn read_start(letters: Str) -> Row {
-  var start = animals.parse_row(letters) else []
-  start.truncate(max_start)
-  start
 }
 
 fn copy_link() {

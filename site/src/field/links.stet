@@ -1,0 +1,37 @@
+// Reads the open field's address. A link may have been mistyped, cut short, or made by hand.
+import ../book/draft { Draft }
+import ../book/editing { Work }
+import ../rules/animals
+import ../rules/charms { Spell }
+import ../rules/notation
+import ../rules/readers { Reader }
+import ./starting_row { max_start }
+
+// There's a warning for each part of the link that won't be shown as it was sent.
+pub data Link { work: Work, warnings: List<Text> = [] }
+
+pub fn open(spell: Str, row: Str, reader: Text?) -> Link {
+  var link = Link { work: Work { spell: [] } }
+  match read_spell(spell) {
+    some(charms) => link.work.spell = charms
+    none => link.warnings.push("This link’s spell couldn’t be opened, so the book is blank.")
+  }
+
+  match animals.parse_row(row) {
+    some(start) => link.work.start = start
+    none => link.warnings.push("This link’s row couldn’t be read, so the field is empty.")
+  }
+
+  if link.work.start.size > max_start {
+    link.work.start.truncate(max_start)
+    link.warnings.push("This link’s row was cut to its first {max_start} animals.")
+  }
+
+  if reader is some(name) and Reader.from_name(name) is none {
+    link.warnings.push("This link’s reader isn’t known here, so the wizard reads.")
+  }
+
+  link
+}
+
+fn read_spell(text: Str) -> Spell? { Draft.of(try notation.parse(text))?.spell() }
