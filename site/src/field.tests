@@ -71,6 +71,12 @@ test "a copied link brings back the spell, the row and the reader" {
   expect friend.is_visible("Pip reads charm 1")
 }
 
+test "a copied link is to what's on screen, whatever the address says" {
+  tab = open_tab("/field?spell=d-h&row={"d".repeat(25)}")
+  tab.click("Copy link")
+  expect tab.copied() == "https://page.test/field?spell=d-h&row={"d".repeat(20)}&reader=wizard"
+}
+
 test "a cleared book and an empty row stay that way after a reload" {
   tab = open_tab("/field")
   tab.click("Clear")
