@@ -38,8 +38,8 @@ pub helper editor(kept: Work, on.change: Work) {
   var sheet = Sheet(kept)
 
   pub live draft = @sheet.draft
-  pub live spell = @draft.spell()
-  pub live start = @sheet.start
+  pub live work = @sheet.work()
+  pub live spell = @work.spell
   pub live can_undo = @history.can_undo()
   pub live can_redo = @history.can_redo()
 
@@ -48,7 +48,7 @@ pub helper editor(kept: Work, on.change: Work) {
   task follow_kept {
     restart on kept
 
-    if Sheet(kept).work() != @sheet.work() { @history.change(edit @sheet, it => it = Sheet(kept)) }
+    if Sheet(kept).work() != @work { @history.change(edit @sheet, it => it = Sheet(kept)) }
   }
 
   pub fn select(slot: Slot) { @sheet.draft.select(slot) }
@@ -70,9 +70,9 @@ pub helper editor(kept: Work, on.change: Work) {
       :add_charm => @sheet.draft.add_charm()
       :remove_charm(index) => @sheet.draft.remove_charm(index)
       :move_charm(from, to) => @sheet.draft.move_charm(from, to)
-      :set_spell(other) => @sheet = Sheet(Work { spell: other, start: @start })
+      :set_spell(other) => @sheet = Sheet(Work { spell: other, start: @sheet.start })
       :set_start(row) => @sheet.start = row
-      :set_work(work) => @sheet = Sheet(work)
+      :set_work(other) => @sheet = Sheet(other)
       :undo => @history.undo(edit @sheet)
       :redo => @history.redo(edit @sheet)
     }
@@ -80,8 +80,8 @@ pub helper editor(kept: Work, on.change: Work) {
     if change == :add_charm { Window.focus(slot_id(@draft.cursor)) }
 
     // A step that only moved the cursor would throw away what Redo holds, for nothing.
-    if @sheet.work() == before.work() { return }
+    if @work == before.work() { return }
     if change is not :undo | :redo { @history.record(before) }
-    on.change(@sheet.work())
+    on.change(@work)
   }
 }

@@ -18,11 +18,11 @@ import ./starting_row { StartingRow }
 pub view FieldScreen(edit spell: Text, edit row: Text, edit reader: Reader) {
   live link = links.open(@spell, @row, router.query("reader"))
   live book = editor(@link.work, on.change: keep(value))
-  live parade = Parade(@reader.read_aloud(@book.spell), @book.start)
+  live parade = Parade(@reader.read_aloud(@book.spell), @book.work.start)
   live show = player(@parade)
 
   task rewind {
-    restart on @book.spell, @book.start, @reader
+    restart on @book.work, @reader
 
     @show.seek(0)
   }
@@ -65,7 +65,9 @@ pub view FieldScreen(edit spell: Text, edit row: Text, edit reader: Reader) {
         on.cast={cast()}
       >
         <button class="ghost small" on.click={@book.apply(:set_spell([]))}>"Clear"</button>
-        <button class="ghost small" on.click={await copy_link()}>"Copy link"</button>
+        <button class="ghost small" on.click={await copy_link(links.path(@book.work, @reader))}>
+          "Copy link"
+        </button>
       </Spellbook>
     </div>
     <div class="yard">
@@ -78,13 +80,14 @@ pub view FieldScreen(edit spell: Text, edit row: Text, edit reader: Reader) {
         reader={@reader}
         on.choose={@reader = value}
       />
-      <StartingRow row={@book.start} on.change={@book.apply(:set_start(value))}/>
+      <StartingRow row={@book.work.start} on.change={@book.apply(:set_start(value))}/>
     </div>
   </Workshop>
 }
 
-fn copy_link() {
-  if await Clipboard.write("{window.location.href}") {
+// The browser's own address can be behind the screen after many quick edits, so it isn't copied.
+fn copy_link(path: Str) {
+  if await Clipboard.write("{window.location.origin}{path}") {
     toasts.show("Copied a link to this spell.", kind: :success)
   } else {
     toasts.show("This browser wouldn’t copy it. Share the page’s address instead.", kind: :error)

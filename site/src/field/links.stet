@@ -1,4 +1,4 @@
-// Reads the open field's address. A link may have been mistyped, cut short, or made by hand.
+// Writes and reads links to the open field.
 import ../book/draft { Draft }
 import ../book/editing { Work }
 import ../rules/animals
@@ -10,6 +10,12 @@ import ./starting_row { max_start }
 // There's a warning for each part of the link that won't be shown as it was sent.
 pub data Link { work: Work, warnings: List<Text> = [] }
 
+pub fn path(work: Work, reader: Reader) -> Text {
+  (spell, row) = (notation.write(work.spell), animals.letters(work.start))
+  "/field?spell={spell}&row={row}&reader={reader.name}"
+}
+
+// A link may have been mistyped, cut short, or made by hand.
 pub fn open(spell: Str, row: Str, reader: Text?) -> Link {
   var link = Link { work: Work { spell: [] } }
   match read_spell(spell) {
