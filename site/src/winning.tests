@@ -69,6 +69,13 @@ test "a long spell wins blue, a short one gold, and blank charms don't count" {
   expect tab.count(css("dialog a[href$=hens] [aria-label='gold rosette']")) == 1
 }
 
+test "a spell that's shorter than the wizard's wins gold, and is told so" {
+  tab = open_tab("/puzzles/leader")
+  cast(tab, "gdh-gd.gd-dg.g-.hd-h")
+  expect banner(tab) == ["The spell holds!", "4 charms. That beats the wizard’s 5!"]
+  expect tab.count(css(".victory [aria-label='gold rosette']")) == 1
+}
+
 test "the banner waits for the parade, but leaving early doesn't lose the win" {
   tab = open_tab("/")
   write(tab, "h-d")

@@ -29,8 +29,9 @@ claim every chapter: Chapter {
     and readers(chapter).has(:bram) == (chapter is :bram | :fair)
 }
 
-// `par` is the number of charms in the shortest spell that we know. `tray` has the animals that
-// charms may name. `starter` is a spell that works for the wizard, and that the apprentice ruins.
+// `par` is the number of charms in the wizard's own spell. Lowering it turns some players' gold
+// rosettes blue. `tray` has the animals that charms may name. `starter` is a spell that works for
+// the wizard, and that the apprentice ruins.
 pub table Puzzle | title: Str           | chapter: Chapter | par: Int | tray: Str | starter: Str {
   hens           | "No more hens"       | :lessons         | 1        | "dhp"     | ""
   ducks          | "Too many ducks"     | :lessons         | 1        | "dp"      | ""
