@@ -14,6 +14,18 @@ only been tried in Chromium.
 
 Serve it at the top of a site, with index.html as the answer to /field and /puzzles/….
 
+## Questions for the owner
+
+- **Should Follow the leader need 4 charms for gold?** The wizard's spell has 5, and one of 4 exists.
+  It's still 5, since a lower par would turn gold rosettes that have been won blue.
+- **Should its tests have the goose anywhere in the row?** Its request only says that a duck is next
+  to the goose, but the goose is always first. The wizard's own spell fails on duck, goose, hen.
+- **Should a winning spell be kept?** Only a puzzle's latest spell is. A player who clears it and
+  leaves the puzzle keeps the rosette, but not the spell that won it.
+- **Is it worth moving saved games to sturdier storage?** If the browser is killed, the last few
+  seconds of play can be lost, and Stet's guide says up to a minute. If two tabs save within a few
+  milliseconds, one change can be lost. Mending either means moving every player's saved game.
+
 ## Playing
 
 Choose a side of a charm, and pick animals from the tray or type their first letters. Drag the charms
@@ -107,11 +119,13 @@ The compiler also checks that only saved.stet and sound.stet use the browser's s
 - That each puzzle is in the right chapter, that it can be solved in the wizard's number of charms,
   and that the apprentice ruins the wizard's draft. A shorter spell may exist.
 - That spells and wins reach the browser's storage and come back, with two tabs open too, and that a
-  game saved by the first version still opens. Browsers have no lock on that storage, so if two tabs
-  save within a few milliseconds, one change may be lost.
+  game saved by the first version still opens. The last question above says when a save can be lost.
 - That the stage plays the chosen row in the chosen voice, and all that's drawn: the animals, the
   chart, the marks and the figures.
-- That the buttons, the keys and dragging make the right edit. Undo, links, and fitting a phone.
+- That the buttons, the keys and dragging make the right edit, and that the page fits a phone.
+- That Undo and Redo go through just the spells and rows that have been on screen.
+- That a copied link opens what was on screen, and that a damaged one gets a warning.
+- That the ending is shown once every puzzle is solved, in any order.
 - Which words are spoken, and that each step makes a noise. Nobody has listened to either.
 
 ## The code
@@ -119,9 +133,9 @@ The compiler also checks that only saved.stet and sound.stet use the browser's s
 | In site/src | |
 |-|-|
 | rules/ | Charms, parades, readers, the judge, the puzzles, wins and progress, with no vars or views |
-| book/ | The spellbook, and the draft that it edits |
+| book/ | The spellbook, the draft that it edits, and Undo |
 | stage/ | The parade, its playback and its chart |
-| field/ | The open field |
+| field/ | The open field, and its links |
 | art/ | The drawings |
 | the top | The screens, saving, sound and the page tests |
 
