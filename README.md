@@ -24,7 +24,7 @@ Serve it at the top of a site, with index.html as the answer to /field and /puzz
   leaves the puzzle keeps the rosette, but not the spell that won it.
 - **Is it worth moving saved games to sturdier storage?** If the browser is killed, the last few
   seconds of play can be lost, and Stet's guide says up to a minute. If two tabs save within a few
-  milliseconds, one change can be lost. Mending either means moving every player's saved game.
+  milliseconds, one change can be lost. Stet has other kinds of storage for each of these.
 
 ## Playing
 
@@ -34,8 +34,8 @@ the stage has a column for every step, and dragging along it rewinds the parade.
 
 A spell that passes wins a rosette, which is gold if it has no more charms than the wizard's own.
 Puzzles can be played in any order. Your spells and rosettes are saved in the browser. The open
-field's spell and starting row are kept only in its address, and Undo covers both. If a link is
-damaged or too large, the field says which part it couldn't open.
+field's spell and starting row are kept only in its address, and Undo covers both. If part of a
+link can't be read, or is too large, the field says so.
 
 ## The rules
 
@@ -124,7 +124,7 @@ The compiler also checks that only saved.stet and sound.stet use the browser's s
   chart, the marks and the figures.
 - That the buttons, the keys and dragging make the right edit, and that the page fits a phone.
 - That Undo and Redo go through just the spells and rows that have been on screen.
-- That a copied link opens what was on screen, and that a damaged one gets a warning.
+- That a copied link opens what was on screen, and that one that can't be read gets a warning.
 - That the ending is shown once every puzzle is solved, in any order.
 - Which words are spoken, and that each step makes a noise. Nobody has listened to either.
 
