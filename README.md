@@ -20,8 +20,6 @@ Serve it at the top of a site, with index.html as the answer to /field and /puzz
   It's still 5, since a lower par would turn gold rosettes that have been won blue.
 - **Should its tests have the goose anywhere in the row?** Its request only says that a duck is next
   to the goose, but the goose is always first. The wizard's own spell fails on duck, goose, hen.
-- **Should a winning spell be kept?** Only a puzzle's latest spell is. A player who clears it and
-  leaves the puzzle keeps the rosette, but not the spell that won it.
 - **Is it worth moving saved games to sturdier storage?** If the browser is killed, the last few
   seconds of play can be lost, and Stet's guide says up to a minute. If two tabs save within a few
   milliseconds, one change can be lost. Stet has other kinds of storage for each of these.
@@ -59,6 +57,12 @@ Decided here:
   applies, and isn't counted.
 - Two tabs on the same puzzle show the same spell. Undo takes back the latest change, whichever tab
   made it.
+- Each puzzle keeps its best winning spell, exactly as it was cast. That's the one with the fewest
+  finished charms, and the latest on a tie. Only a winning cast on that puzzle changes it, from any tab.
+- **My best spell** puts it in the book, as one edit that Undo takes back, and doesn't cast it. If it's
+  the spell that was last cast, its verdict shows again, as it does after Undo.
+- A puzzle that was won before best spells were kept has none until its next win, which is kept
+  whatever its length. So a rosette can be gold while the best spell is longer than the wizard's.
 
 A barn has every row that fits the puzzle's story, from one animal up to the longest.
 
@@ -99,6 +103,9 @@ that call them, and they say nothing of a call that panics.
 - Only recording such a win changes a player's rosettes, and only for the puzzle that was won. No
   win is lost or made worse. A rosette is gold exactly when the shortest winning spell has no more
   finished charms than the wizard's. Keeping all this in the browser is only tested.
+- Recording a win makes it the puzzle's best spell, charm for charm, unless the one that's kept has
+  fewer finished charms, and then that stays. The other puzzles' are left alone. None is ever lost or
+  swapped for a longer one. That a best spell wins its puzzle is checked each time that it's read.
 - A spell that's written out for a link, or kept for a puzzle, reads back the same. Keeping one leaves
   the other puzzles' spells alone.
 - The spellbook accepts a spell exactly when it has at most 12 charms and 4 animals on a side, and
@@ -120,6 +127,7 @@ The compiler also checks that only saved.stet and sound.stet use the browser's s
   and that the apprentice ruins the wizard's draft. A shorter spell may exist.
 - That spells and wins reach the browser's storage and come back, with two tabs open too, and that a
   game saved by the first version still opens. The last question above says when a save can be lost.
+- That each winning cast is recorded, and that My best spell gives back the right spell and its count.
 - That the stage plays the chosen row in the chosen voice, and all that's drawn: the animals, the
   chart, the marks and the figures.
 - That the buttons, the keys and dragging make the right edit, and that the page fits a phone.

@@ -39,6 +39,78 @@ test "a winning spell can be had back after Clear and a reload" {
   expect offer(tab) is none
 }
 
+fn rosette(tab: BrowserTab, puzzle: Str) -> Text {
+  tab.click("Puzzles")
+  tab.name_of(css("dialog a[href$={puzzle}] [aria-label$=rosette]"))
+}
+
+test "the best spell is the shortest, and the latest on a tie" {
+  tab = open_tab("/puzzles/goose")
+  for spell in ["dd-d.d-g.h-g.gg-g", "d-g.h-g.gg-g", "h-g.d-g.gg-g", "hh-h.dd-d.d-g.h-g.gg-g"] {
+    cast(tab, spell)
+    expect status(tab) == "All 126 rows came out right."
+  }
+
+  cast(tab, "d-g")
+  tab.click("My best spell")
+  expect book(tab) == ["hen → goose", "duck → goose", "2 geese → goose"]
+  expect offer(tab) == "3 charms" and rosette(tab, "goose") == "gold rosette"
+}
+
+test "both tabs offer the best spell, which comes back with its blank charms" {
+  (first, second) = (open_tab("/puzzles/hens"), open_tab("/puzzles/hens"))
+  cast(first, "h-d.-.-")
+  cast(second, "hh-dd.h-d")
+  for tab in [first, second] {
+    expect offer(tab) == "1 charm"
+    tab.click("Clear")
+    tab.click("My best spell")
+    expect book(tab) == ["hen → duck", "nobody → nobody", "nobody → nobody"]
+  }
+}
+
+const first_version_game = `{"spells": {"goose": "-"}, "fewest_charms": {"goose": 3}}`
+
+test "in a game that the first version saved, the next win is kept, and gold stays gold" {
+  tab = open_tab("/puzzles/goose")
+  tab.store(:local, "progress", first_version_game)
+  tab.reload()
+  expect offer(tab) is none and rosette(tab, "goose") == "gold rosette"
+  tab.press("escape")
+  cast(tab, "dd-d.d-g.h-g.gg-g")
+  expect offer(tab) == "4 charms" and rosette(tab, "goose") == "gold rosette"
+}
+
+test "a save by a tab that still runs the first version leaves the best spell alone" {
+  tab = open_tab("/puzzles/goose")
+  cast(tab, "d-g.h-g.gg-g")
+  tab.store(:local, "progress", first_version_game)
+  tab.reload()
+  expect offer(tab) == "3 charms"
+}
+
+test "a damaged best spell isn't offered, gives way to the next win, and spoils no other" {
+  tab = open_tab("/puzzles/goose")
+  damaged = each("", "d-g", "nonsense")
+  tab.store(
+    :local,
+    "best_spells",
+    `{"spells": {"hens": "h-d", "goose": "?"}}`.replace("?", damaged),
+  )
+  expect offer(tab) is none
+  cast(tab, "dd-d.d-g.h-g.gg-g")
+  expect offer(tab) == "4 charms" and offer(open_tab("/puzzles/hens")) == "1 charm"
+}
+
+test "bringing back the spell that has just won doesn't play it again" {
+  tab = open_tab("/puzzles/hens")
+  cast(tab, "h-d")
+  tab.click("Clear")
+  tab.click("My best spell")
+  wait(5s)
+  expect tab.is_visible("Step 0 of 3") and tab.count(css(".victory")) == 0
+}
+
 // `finished` was counted by hand, and is none for a spell that fails.
 data Try { puzzle: Str, spell: Str, finished: Int? }
 

@@ -1,4 +1,5 @@
 // One puzzle: its request, the spellbook, the parade and the tests.
+import ./best_spell { BestSpell }
 import ./book/editing { Work, editor }
 import ./book/spellbook { Spellbook }
 import ./brief { Brief }
@@ -53,6 +54,9 @@ pub view PuzzleScreen(puzzle: Puzzle) {
         due={@parade.moves.get(@show.step)?.charm}
         on.cast={cast()}
       >
+        view tools() {
+          <BestSpell puzzle={puzzle} on.choose={@book.apply(:set_spell(value))}/>
+        }
         <button class="ghost small" on.click={@book.apply(:set_spell([]))}>"Clear"</button>
         if not @starter.is_empty() {
           <button class="ghost small" on.click={@book.apply(:set_spell(@starter))}>

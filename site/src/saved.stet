@@ -1,5 +1,6 @@
 // The player's progress, as this browser keeps it.
 import storage
+import ./rules/best_spells { BestSpells }
 import ./rules/charms { Spell }
 import ./rules/progress { Progress }
 import ./rules/puzzles { Puzzle }
@@ -7,8 +8,16 @@ import ./rules/wins { Win }
 
 live slot = storage.slot("progress", Progress())
 
+// These have their own slot, since a tab that still runs the first version would drop them from
+// Progress at its next edit.
+live best_slot = storage.slot("best_spells", BestSpells())
+
 pub live current = @slot.value
+pub live best = @best_slot.value
 
 pub fn keep_spell(puzzle: Puzzle, spell: Spell) { @slot.change(it => it.keep_spell(puzzle, spell)) }
 
-pub fn record_win(win: Win) { @slot.change(it => it.record_win(win)) }
+pub fn record_win(win: Win) {
+  @slot.change(it => it.record_win(win))
+  @best_slot.change(it => it.record_win(win))
+}

@@ -8,7 +8,8 @@ import ./draft { Line, Slot, max_charms, side_of }
 import ./editing { editor, slot_id }
 import ./tray { Tray }
 
-// `due` is the position of the charm that's being read on stage. `children` go beside Cast.
+// `due` is the position of the charm that's being read on stage. `tools` go beside Undo, and
+// `children` beside Cast.
 pub view Spellbook(
   editor: editor,
   kinds: [Animal],
@@ -16,12 +17,14 @@ pub view Spellbook(
   due: Size?,
   on.cast,
   children: view(),
+  tools: view() = view() {},
 ) {
   live lines = editor.draft.lines
 
   <section class="spellbook paper" aria-label="Spellbook">
     <header>
       <h2>"Spellbook"</h2>
+      tools()
       <button
         class="icon ghost small"
         aria-label="Undo"

@@ -1,0 +1,18 @@
+// The button that brings back a puzzle's best winning spell, if it has one.
+import ./rules/charms { Spell }
+import ./rules/progress { count_charms }
+import ./rules/puzzles { Puzzle }
+import ./saved
+
+pub view BestSpell(puzzle: Puzzle, on.choose: Spell) {
+  live best = saved.best.spell(puzzle)
+
+  if @best is some(spell) {
+    <div class="best">
+      <button class="small" aria-describedby="best-size" on.click={on.choose(spell)}>
+        "My best spell"
+      </button>
+      <small id="best-size">{count_charms(spell).with_noun("charm", "charms")}</small>
+    </div>
+  }
+}
