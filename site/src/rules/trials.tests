@@ -183,6 +183,37 @@ test "a puzzle's tests are its examples, and every short row that fits its story
   expect found.size == expected.size
 }
 
+// Whether the animals stand as a request's words say. If it says nothing, any order will do.
+fn stands_as_said(request: Str, text: Str) -> Bool {
+  meanings = [
+    ("goose comes first", text.starts_with("g")),
+    ("begins with a goose", text.starts_with("g")),
+    ("with a duck just after it", text.contains("gd")),
+    ("cat comes first", text.starts_with("c")),
+    ("cats all stand before the hens", not text.contains("hc")),
+  ]
+  meanings.all(((words, is_so)) => is_so or not request.contains(words))
+}
+
+// A short row that has the same animals as a tested one, and on which the words and the barn
+// differ.
+fn misleading_row(puzzle: Puzzle) -> Text? {
+  tested = trials_of(puzzle).map(trial => animals.letters(trial.start))
+  flocks = Set.of(tested.map(text => text.bytes.sorted()))
+  for size in 1..=min(longest(puzzle), 5) {
+    for text in every_text(cast_of(puzzle), size) {
+      if not flocks.has(text.bytes.sorted()) { continue }
+      if tested.has(text) != stands_as_said(puzzles.request(puzzle), text) { return text }
+    }
+  }
+
+  none
+}
+
+test "a barn has its animals in just the orders that the request's words allow" {
+  expect Puzzle.all.filter_map(puzzle => "{puzzle.name}: {try misleading_row(puzzle)}") == []
+}
+
 test "the barn has every short row" {
   expect every_row("g", "dh", 2).map(start => animals.letters(start))
     == ["g", "gd", "gh", "gdd", "gdh", "ghd", "ghh"]
