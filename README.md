@@ -18,8 +18,6 @@ Serve it at the top of a site, with index.html as the answer to /field and /puzz
 
 - **Should Follow the leader need 4 charms for gold?** The wizard's spell has 5, and one of 4 exists.
   It's still 5, since a lower par would turn gold rosettes that have been won blue.
-- **Should its tests have the goose anywhere in the row?** Its request only says that a duck is next
-  to the goose, but the goose is always first. The wizard's own spell fails on duck, goose, hen.
 - **Is it worth moving saved games to sturdier storage?** If the browser is killed, the last few
   seconds of play can be lost, and Stet's guide says up to a minute. If two tabs save within a few
   milliseconds, one change can be lost. Stet has other kinds of storage for each of these.
@@ -64,7 +62,8 @@ Decided here:
 - A puzzle that was won before best spells were kept has none until its next win, which is kept
   whatever its length. So a rosette can be gold while the best spell is longer than the wizard's.
 
-A barn has every row that fits the puzzle's story, from one animal up to the longest.
+A barn has every row that fits the puzzle's story, from one animal up to the longest. Wherever that
+depends on where an animal stands, the request says so.
 
 | Puzzle | Its rows | Longest |
 |-|-|-:|
@@ -121,6 +120,7 @@ The compiler also checks that only saved.stet and sound.stet use the browser's s
   only for those. One test plays the whole game through the page, and another casts a spell that fails
   only on a puzzle's last row.
 - That each barn has just the rows in the table above. The test goes through every short row.
+- That each request allows just the orders of animals that its barn has, on rows of up to five.
 - That each puzzle's requested rows match its words. The 64 on show were worked out by hand, and every
   row is compared with a second version of the request, which works on text.
 - That each puzzle is in the right chapter, that it can be solved in the wizard's number of charms,

@@ -72,6 +72,7 @@ test "a long spell wins blue, a short one gold, and blank charms don't count" {
 test "a spell that's shorter than the wizard's wins gold, and is told so" {
   tab = open_tab("/puzzles/leader")
   cast(tab, "gdh-gd.gd-dg.g-.hd-h")
+  expect status(tab) == "All 127 rows came out right, whoever read the spell."
   expect banner(tab) == ["The spell holds!", "4 charms. That beats the wizard’s 5!"]
   expect tab.count(css(".victory [aria-label='gold rosette']")) == 1
 }

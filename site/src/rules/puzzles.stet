@@ -61,17 +61,17 @@ pub table request(puzzle: Puzzle) -> Str {
   :influence => "A hen beside a duck becomes a duck, and it spreads. Only a pig can stop it."
   :sorting   => "Sort the row, with all the ducks on the left and all the hens on the right."
   :goose     => "Whatever ducks and hens turn up, reduce them to a single goose."
-  :doubling  => "A goose brings in some ducks. Double the ducks, and send the goose home."
+  :doubling  => "A goose comes first, leading any ducks. Double the ducks, and send the goose home."
   :moose     => "Turn each moose into six ducks."
-  :friends   => "Each goose keeps the one duck or hen just to its right. Send the others home."
-  :queue     => "The cat points at the first bird. Move that bird to the far end, and send the cat home."
+  :friends   => "The row begins with a goose. Each goose keeps the one duck or hen just to its right. Send the others home."
+  :queue     => "The cat comes first, and points at the bird just after it. Move that bird to the far end, and send the cat home."
   :cat       => "There’s always a cat in the row somewhere. Leave one cat, and nobody else."
-  :ratter    => "Walk the cat to the far end of the row, and let it eat every rat on the way."
-  :times     => "Multiply the cats by the hens, and leave that many ducks and nobody else."
-  :eggs      => "A goose brings in some ducks. Turn them all into hens, and send the goose home."
+  :ratter    => "The cat comes first. Walk it to the far end of the row, and let it eat every rat on the way."
+  :times     => "The cats all stand before the hens. Multiply the cats by the hens, and leave that many ducks and nobody else."
+  :eggs      => "A goose comes first, leading any ducks. Turn all the ducks into hens, and send the goose home."
   :election  => "The ducks always outnumber the hens. Leave a single duck, as the winner."
-  :leader    => "The goose always has a duck next to it. Keep all the ducks, and send everyone else home."
-  :reversal  => "A cat brings in some ducks and hens. Reverse their order, and send the cat home."
+  :leader    => "The goose comes first, with a duck just after it. Keep all the ducks, and send everyone else home."
+  :reversal  => "A cat comes first, leading any ducks and hens. Reverse their order, and send the cat home."
 }
 
 pub table hint(puzzle: Puzzle) -> Str {
