@@ -1,5 +1,6 @@
 // What's in sight while a parade is followed, and while a spell is written.
-import test_tabs { BoundingBox, BrowserTab, css, open_blank_tab }
+import random
+import test_tabs { BoundingBox, BrowserTab, css, open_blank_tab, wait }
 import ./helpers { SilentSpeaker }
 import ./rules/solutions { solution }
 import ./speaker { Speaker }
@@ -53,4 +54,112 @@ test "on a laptop, the charm that Bram is reading is in sight with four others" 
     expect seen.has(charm) and seen.size >= 5
     expect stage(tab) == place and cursor(tab) == "charm-0-make"
   }
+}
+
+// This wins About face. Its first three charms never apply, so its last one is read.
+fn twelve_charms() -> Text { "rr-.rrr-.rrrr-." + solution(:reversal) }
+
+// The link's unknown reader adds a warning, which leaves the book less room.
+fn field_with(spell: Str) -> Text { "/field?spell={spell}&row=cddhdh&reader=nobody" }
+
+fn expect_followed(tab: BrowserTab, size: (Int, Int), place: BoundingBox) {
+  seen = in_sight(tab, size, ".charm")
+  expect seen.size >= min(5, tab.count(css(".charm")))
+  due = tab.texts(css(".due .ordinal")).filter_map(number => number.to_int())
+  expect due.size == tab.count(css(".caption")) and due.all(number => seen.has(number))
+  expect stage(tab) == place and is_between(place, 0.0, F64(size.1))
+  expect cursor(tab) == "charm-0-find"
+  expect is_between(
+    tab.bounding_box(css(".brief h1 + p")),
+    0.0,
+    tab.bounding_box(css(".spellbook")).y,
+  )
+}
+
+test "however a parade is played or wound, its charm is in sight, and nothing else moves" {
+  set_time_limit(120s)
+  size = each((1366, 650), (1280, 800))
+  spell = each(twelve_charms(), Text("r-c.cd-dc.ch-hc.c-"))
+  tab = open_sized(size, each(Text("/puzzles/reversal"), field_with(spell)), about_face: spell)
+  tab.set_frame_rate(4)
+  tab.scroll_by(css("#charm-0-find"), 0.0, 2000.0)
+  tab.click("Cast the spell")
+  place = stage(tab)
+  while tab.is_enabled("Step forward") {
+    expect_followed(tab, size, place)
+    expect tab.is_focused("Cast the spell")
+    wait(700ms)
+  }
+
+  for button in ["Step back", "Rewind", "Step forward", "Skip to the end", "Play"] {
+    tab.click(button)
+    expect_followed(tab, size, place)
+  }
+
+  width = tab.bounding_box("Step").width
+  tab.point_at("Step", 1.0, 20.0)
+  tab.pointer_down()
+  for part in [0.8, 0.5, 0.15, 0.99, 0.3] {
+    tab.point_at("Step", width * part, 20.0)
+    expect_followed(tab, size, place)
+    expect tab.is_focused("Step")
+  }
+}
+
+test "a cast, a test row or another reader brings back a book that was scrolled away" {
+  size = (1366, 650)
+  tab = open_sized(size, "/puzzles/reversal", about_face: "r-c.cd-dc" + ".gg-".repeat(10))
+  tab.click("Hint")
+
+  // Bram finds no charm to read for the first row, and reads the second for the third.
+  for control in [
+    Text("Cast the spell"),
+    Text("Cast the spell"),
+    css(".trials li:nth-child(3) button"),
+    Text("Marigold"),
+  ] {
+    tab.focus("Remove charm 12")
+    tab.scroll_by("Remove charm 12", 0.0, 2000.0)
+    tab.click(control)
+    expect_followed(tab, size, stage(tab))
+  }
+}
+
+test "the side that's being written is in sight, wherever the parade had got to" {
+  set_time_limit(120s)
+  size = each((1366, 650), (1280, 800))
+  address = each(Text("/puzzles/reversal"), field_with(solution(:reversal)))
+  tab = open_sized(size, address, about_face: solution(:reversal))
+  keys = ["g", "backspace", "right", "left", "n", "ctrl+z", "ctrl+shift+z"]
+  var dice = random.new(size.1)
+  for _ in 0..20 {
+    if dice.below(2) == 0 {
+      tab.click("Cast the spell")
+      if tab.is_enabled("Skip to the end") and dice.below(2) == 0 { tab.click("Skip to the end") }
+    }
+
+    if dice.below(5) == 0 {
+      tab.click("Add goose to the charm")
+    } else {
+      tab.press(keys[dice.below(keys.size)])
+    }
+
+    expect in_sight(tab, size, ".slot[aria-pressed=true]") == [1]
+  }
+}
+
+test "on a phone, the stage stays in view from the cast to the end of the parade" {
+  set_time_limit(120s)
+  address = each(Text("/puzzles/reversal"), field_with(twelve_charms()))
+  tab = open_sized((390, 800), address, about_face: solution(:reversal))
+  tab.set_frame_rate(4)
+  tab.click("Cast the spell")
+  place = stage(tab)
+  expect is_between(place, 0.0, 800.0)
+  while tab.is_enabled("Step forward") {
+    wait(200ms)
+    expect stage(tab) == place
+  }
+
+  expect tab.is_visible("Step 21 of 21")
 }
