@@ -61,6 +61,15 @@ Decided here:
   the spell that was last cast, its verdict shows again, as it does after Undo.
 - A puzzle that was won before best spells were kept has none until its next win, which is kept
   whatever its length. So a rosette can be gold while the best spell is longer than the wizard's.
+- In a window of at least 960×512, the charms scroll inside the book, and the stage stays still. After
+  a cast, and at each step that's played or wound to, the charm that's being read is in sight with at
+  least four others, or with all of a shorter spell. That never moves the cursor or the focus.
+- There, moving the cursor or making an edit brings the cursor's side into sight, except that removing
+  a charm leaves the book where it is. An edit stops the parade. Moving the cursor doesn't, so the book
+  goes back to the parade at its next step.
+- The request and the habits stay above the book, and scroll by themselves if five charms need the room.
+- In a smaller window, such as a phone's, a cast brings the stage into view, and the book doesn't
+  follow the parade.
 
 A barn has every row that fits the puzzle's story, from one animal up to the longest. Wherever that
 depends on where an animal stands, the request says so.
@@ -131,6 +140,8 @@ The compiler also checks that only saved.stet and sound.stet use the browser's s
 - That the stage plays the chosen row in the chosen voice, and all that's drawn: the animals, the
   chart, the marks and the figures.
 - That the buttons, the keys and dragging make the right edit, and that the page fits a phone.
+- Which charms are in sight during a parade and after an edit, at 1366×650 and 1280×800, and that the
+  stage stays still at those sizes and at 390×800.
 - That Undo and Redo go through just the spells and rows that have been on screen.
 - That a copied link opens what was on screen, and that one that can't be read gets a warning.
 - That the ending is shown once every puzzle is solved, in any order.
@@ -140,8 +151,8 @@ The compiler also checks that only saved.stet and sound.stet use the browser's s
 
 | In site/src | |
 |-|-|
-| rules/ | Charms, parades, readers, the judge, the puzzles, wins and progress, with no vars or views |
-| book/ | The spellbook, the draft that it edits, and Undo |
+| rules/ | Charms, parades, readers, the judge, the puzzles, wins, progress and best spells, with no vars or views |
+| book/ | The spellbook, the draft that it edits, its scrolling, and Undo |
 | stage/ | The parade, its playback and its chart |
 | field/ | The open field, and its links |
 | art/ | The drawings |
@@ -149,4 +160,5 @@ The compiler also checks that only saved.stet and sound.stet use the browser's s
 
 The page uses Stet's look, icons, sortable list, undo, dialogs, tabs, toasts, tooltips and shortcuts.
 It leaves extra/data_table, since the tests are four or five buttons with pictures on them, and
-there's nothing to sort or filter.
+there's nothing to sort or filter. It leaves extra/panes, since the request and the book share their
+room by a rule, and there's no divider to drag.

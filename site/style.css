@@ -55,6 +55,30 @@ dialog.scroll h2 { margin: 0; font: 700 1.5rem var(--font-heading) }
 .brief h1 { margin: 0; font-size: 1.6rem; line-height: 1.15 }
 .brief p { margin: 0 }
 
+/* The desk is pinned inside the window, so its charms can scroll while the stage stays still. Its rows
+   are the brief, and the book's header, charms and tray. The brief gives way if it has to, so that
+   there's always room for five charms. book/scrolling.stet has this query too. */
+@media screen and (width >= 60rem) and (height >= 32rem) {
+  .desk {
+    --five-charms: 15.5rem;
+    position: sticky;
+    top: 0.5rem;
+    display: grid;
+    grid-template: minmax(0, auto) auto minmax(var(--five-charms), 1fr) auto / minmax(0, 1fr);
+    gap: 0;
+    max-height: calc(100dvh - 4rem);
+  }
+
+  .desk > .brief { margin-bottom: 0.9rem; overflow-y: auto; scrollbar-width: thin }
+}
+
+/* On a laptop, all that's on the desk is set closer, so that the brief fits above five charms. */
+@media (width >= 60rem) and (height < 56rem) {
+  .desk { --five-charms: 12.4rem }
+  .desk > .brief { gap: 0.25rem; margin-bottom: 0.5rem; padding-block: 0.6rem 0.45rem; line-height: 1.3 }
+  .brief h1 { font-size: 1.3rem }
+}
+
 /* In one column, the parade comes between the request and the spellbook. */
 @media (width < 60rem) {
   .site { padding-inline: 0.5rem }

@@ -111,6 +111,13 @@ test "bringing back the spell that has just won doesn't play it again" {
   expect tab.is_visible("Step 0 of 3") and tab.count(css(".victory")) == 0
 }
 
+test "the offer of a best spell fits a small phone" {
+  tab = open_tab("/puzzles/hens")
+  tab.resize(340, 700)
+  cast(tab, "h-d" + ".h-".repeat(11))
+  expect offer(tab) == "12 charms" and not tab.overflows_horizontally(css("html, .spellbook"))
+}
+
 // `finished` was counted by hand, and is none for a spell that fails.
 data Try { puzzle: Str, spell: Str, finished: Int? }
 

@@ -4,5 +4,10 @@
 .habit { --portrait-size: 1.8rem; display: flex; align-items: center; gap: 0.5rem }
 small { color: inherit; font-size: 0.8rem; line-height: 1.35 }
 
-details { margin: 0; padding: 0; border: 0; font-size: 0.88rem }
+details { margin: 0; padding: 0; border: 0; font-size: 0.88rem; scroll-margin-bottom: 0.5rem }
 summary { width: fit-content; min-height: 0; padding: 0; color: var(--primary-text) }
+
+@media (width >= 60rem) and (height < 56rem) {
+  .habits { gap: 0; padding: 0.25rem 0.5rem }
+  .habit { --portrait-size: 1.2rem }
+}

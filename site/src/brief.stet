@@ -22,7 +22,8 @@ pub view Brief(puzzle: Puzzle) {
         </small>
       </div>
     }
-    <details>
+    // In a short window the brief scrolls, and the hint would open below its edge.
+    <details id="hint" on.toggle={Window.scroll_into_view("hint")}>
       <summary>"Hint"</summary>
       <p>{puzzles.hint(puzzle)}</p>
     </details>

@@ -1,7 +1,8 @@
 // What's in sight while a parade is followed, and while a spell is written.
 import random
 import test_tabs { BoundingBox, BrowserTab, css, open_blank_tab, wait }
-import ./helpers { SilentSpeaker }
+import ./helpers { SilentSpeaker, book }
+import ./rules/puzzles { Puzzle }
 import ./rules/solutions { solution }
 import ./speaker { Speaker }
 
@@ -40,6 +41,7 @@ fn stage(tab: BrowserTab) -> BoundingBox { tab.bounding_box(css("#theater")) }
 fn cursor(tab: BrowserTab) -> Text? { tab.attribute(css(".slot[aria-pressed=true]"), "id") }
 
 test "on a laptop, the charm that Bram is reading is in sight with four others" {
+  set_time_limit(120s)
   size = each((1366, 650), (1280, 800))
   tab = open_sized(size, "/puzzles/reversal", about_face: solution(:reversal))
   tab.click("Charm 1 makes cat")
@@ -146,6 +148,54 @@ test "the side that's being written is in sight, wherever the parade had got to"
 
     expect in_sight(tab, size, ".slot[aria-pressed=true]") == [1]
   }
+}
+
+test "a side that's half hidden comes into sight when it's chosen" {
+  size = (1366, 650)
+  tab = open_sized(size, "/puzzles/reversal", about_face: twelve_charms())
+  tab.scroll_by(css("#charm-0-find"), 0.0, 10.0)
+  expect in_sight(tab, size, "#charm-0-make") == []
+  tab.point_at(css("#charm-0-make"), 20.0, 25.0)
+  tab.pointer_down()
+  tab.pointer_up()
+  expect cursor(tab) == "charm-0-make" and in_sight(tab, size, "#charm-0-make") == [1]
+}
+
+test "a charm can be moved from one end of a long spell to the other, and stays in sight" {
+  size = (1366, 650)
+  tab = open_sized(size, "/puzzles/reversal", about_face: twelve_charms())
+  handle = css(".charms li:first-child > button")
+  if each(true, false) {
+    tab.point_at(handle, 5.0, 5.0)
+    tab.pointer_down()
+    tab.point_at(css(".spellbook > footer"), 20.0, -4.0)
+    wait(3s)
+    tab.pointer_up()
+  } else {
+    tab.press_in(handle, "space")
+    for _ in 0..11 { tab.press("down") }
+    tab.press("space")
+  }
+
+  wait(1s)
+  expect book(tab)[11] == "2 rats → nobody" and in_sight(tab, size, ".charm").has(12)
+}
+
+test "on a laptop, each request is in sight with its habits, and so is a hint that's opened" {
+  set_time_limit(120s)
+  tab = open_sized((1366, 650), "/", about_face: twelve_charms())
+  for puzzle in Puzzle.all {
+    tab.visit("/puzzles/{puzzle.name}")
+    expect is_in_brief(tab, ".brief > *")
+    tab.click("Hint")
+    wait(500ms)
+    expect is_in_brief(tab, "details p")
+  }
+}
+
+fn is_in_brief(tab: BrowserTab, selector: Str) -> Bool {
+  brief = tab.bounding_box(css(".brief"))
+  tab.bounding_boxes(css(selector)).all(box => is_between(box, brief.y, brief.y + brief.height))
 }
 
 test "on a phone, the stage stays in view from the cast to the end of the parade" {

@@ -1,6 +1,7 @@
 // One puzzle: its request, the spellbook, the parade and the tests.
 import ./best_spell { BestSpell }
 import ./book/editing { Work, editor }
+import ./book/scrolling
 import ./book/spellbook { Spellbook }
 import ./brief { Brief }
 import ./examining { examiner }
@@ -23,12 +24,12 @@ pub view PuzzleScreen(puzzle: Puzzle) {
   live exam = examiner(puzzle, @book.spell)
   live trial = @exam.trials[@exam.watched]
   live parade = Parade(@exam.reader.read_aloud(@book.spell), @trial.start)
-  live show = player(@parade)
+  live show = player(@parade, on.read: scrolling.show_reading(@book.draft, value))
 
   task rewind {
     restart on @book.spell
 
-    @show.seek(0)
+    @show.reset()
   }
 
   fn cast() {

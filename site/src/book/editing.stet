@@ -4,6 +4,7 @@ import widgets/toasts
 import ../rules/animals { Animal, Row }
 import ../rules/charms { Spell }
 import ./draft { Draft, Slot, max_side }
+import ./scrolling
 
 // All that a player can make on a screen. Only the open field has a row to start from.
 pub data Work { spell: Spell, start: Row = [] }
@@ -56,6 +57,7 @@ pub helper editor(kept: Work, on.change: Work) {
   pub fn move_cursor(by: Int) {
     @sheet.draft.move_cursor(by)
     Window.focus(slot_id(@draft.cursor))
+    scrolling.show_cursor(@draft)
   }
 
   pub fn apply(change: Edit) {
@@ -78,6 +80,9 @@ pub helper editor(kept: Work, on.change: Work) {
     }
 
     if change == :add_charm { Window.focus(slot_id(@draft.cursor)) }
+
+    // A charm may be removed far from the cursor, and a jump would put another under the pointer.
+    if change is not :remove_charm(_) { scrolling.show_cursor(@draft) }
 
     // A step that only moved the cursor would throw away what Redo holds, for nothing.
     if @work == before.work() { return }

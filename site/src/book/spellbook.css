@@ -1,6 +1,7 @@
-.spellbook { display: flex; flex-direction: column; padding: 0; container-type: inline-size }
+.spellbook { display: flex; flex-direction: column; padding: 0 }
+.pages { position: relative; flex: 1; padding-top: 0.2rem; container-type: inline-size }
 
-header { display: flex; align-items: center; padding: 0.6rem 0.7rem 0.2rem 1.1rem }
+header { display: flex; align-items: center; padding: 0.6rem 0.7rem 0 1.1rem }
 h2 { margin: 0 auto 0 0; font: 700 1.15rem var(--font-heading) }
 
 .charms { gap: 0; margin: 0; padding: 0 0.4rem }
@@ -55,9 +56,9 @@ h2 { margin: 0 auto 0 0; font: 700 1.15rem var(--font-heading) }
   background: white;
 }
 
-.add { align-self: flex-start; margin: 0.2rem 0.7rem 0.5rem }
+.add { margin: 0.2rem 0.7rem 0.5rem }
 
-.rules { max-width: none; margin: 0.2rem 1.1rem auto; padding-bottom: 0.7rem; color: #75664f; font: italic 0.98rem / 1.35 var(--font-heading) }
+.rules { max-width: none; margin: 0.2rem 1.1rem 0; padding-bottom: 0.7rem; color: #75664f; font: italic 0.98rem / 1.35 var(--font-heading) }
 
 footer {
   display: grid;
@@ -71,8 +72,19 @@ footer {
 .prompt { margin: 0; font-size: 0.82rem }
 .cast { font-weight: 700 }
 
-/* Beside the stage, the tray stays in reach below a long spell. */
-@media (width >= 60rem) and (height >= 36rem) {
-  footer { position: sticky; z-index: 2; bottom: 0 }
-  .slot, .add { scroll-margin-bottom: 12rem }
+/* Where style.css pins the desk, the charms scroll between the header and the tray. */
+@media screen and (width >= 60rem) and (height >= 32rem) {
+  .spellbook { display: grid; grid-row: span 3; grid-template: subgrid / minmax(0, 1fr) }
+  .pages { overflow-y: auto; scrollbar-width: thin; scroll-padding-block: 0.25rem }
+
+  /* The last charm brings "Add a charm" into sight with it. */
+  .charms > :global(li:last-child) .charm { scroll-margin-bottom: 2rem }
+}
+
+@media (width >= 60rem) and (height < 56rem) {
+  header { padding-block: 0.35rem 0.2rem }
+  .charm { --token-size: min(1.8rem, 6.6cqw); padding-block: 0.125rem }
+  .slot { height: 2.125rem }
+  .slip { top: -0.35rem }
+  footer { gap: 0.4rem; padding-block: 0.25rem 0.4rem }
 }

@@ -6,6 +6,7 @@ import ../rules/animals { Animal }
 import ../rules/readers { Reader, says }
 import ./draft { Line, Slot, max_charms, side_of }
 import ./editing { editor, slot_id }
+import ./scrolling { line_id }
 import ./tray { Tray }
 
 // `due` is the position of the charm that's being read on stage. `tools` go beside Undo, and
@@ -44,39 +45,41 @@ pub view Spellbook(
         <Icon name={icons.redo_2}/>
       </button>
     </header>
-    <Sortable
-      class="charms"
-      items={@lines}
-      id={line => line.id}
-      name={line => "charm for {animals.describe(line.charm.find)}"}
-      label="Charms"
-      by_handle_only
-      on.move={editor.apply(:move_charm(value.from.index, value.to.index))}
-    >
-      view row(line) {
-        if @lines.find_where(other => other.id == line.id) is some(index) {
-          <CharmLine
-            editor={editor}
-            line={line}
-            index={index}
-            reader={reader}
-            is_due={due == index}
-          />
+    <div class="pages">
+      <Sortable
+        class="charms"
+        items={@lines}
+        id={line => line.id}
+        name={line => "charm for {animals.describe(line.charm.find)}"}
+        label="Charms"
+        by_handle_only
+        on.move={editor.apply(:move_charm(value.from.index, value.to.index))}
+      >
+        view row(line) {
+          if @lines.find_where(other => other.id == line.id) is some(index) {
+            <CharmLine
+              editor={editor}
+              line={line}
+              index={index}
+              reader={reader}
+              is_due={due == index}
+            />
+          }
         }
-      }
-    </Sortable>
-    <button
-      class="add ghost small"
-      disabled={@lines.size == max_charms}
-      on.click={editor.apply(:add_charm)}
-    >
-      <Icon name={icons.plus}/>
-      "Add a charm"
-    </button>
-    <p class="rules">
-      "Each step uses the first charm that applies, at its leftmost match. "
-      "The spell stops when none applies."
-    </p>
+      </Sortable>
+      <button
+        class="add ghost small"
+        disabled={@lines.size == max_charms}
+        on.click={editor.apply(:add_charm)}
+      >
+        <Icon name={icons.plus}/>
+        "Add a charm"
+      </button>
+      <p class="rules">
+        "Each step uses the first charm that applies, at its leftmost match. "
+        "The spell stops when none applies."
+      </p>
+    </div>
     <footer>
       <p class="prompt">{prompt(editor.draft.cursor)}</p>
       <Tray
@@ -104,7 +107,7 @@ fn prompt(cursor: Slot) -> Text {
 }
 
 view CharmLine(editor: editor, line: Line, index: Size, reader: Reader, is_due: Bool) {
-  <div class="charm" class.due={is_due}>
+  <div id={line_id(index)} class="charm" class.due={is_due}>
     <span class="ordinal">{index + 1}</span>
     <SlotButton
       editor={editor}
@@ -137,7 +140,10 @@ view SlotButton(editor: editor, line: Line, slot: Slot, reader: Reader) {
     class="plain slot"
     aria-label="Charm {slot.line + 1} {slot.side.name}s {animals.describe(@row)}"
     aria-pressed={editor.draft.cursor == slot}
-    on.click={editor.select(slot)}
+    on.click={
+      editor.select(slot)
+      scrolling.show_cursor(editor.draft)
+    }
     on.focus={editor.select(slot)}
   >
     for i, animal in @row key i {

@@ -20,3 +20,8 @@ small { color: var(--ink); font-size: min(0.72rem, 3cqw) }
 
 .eraser { grid-template-rows: var(--token-size) auto; margin-inline-start: auto; background: none }
 .eraser :global(svg) { width: 1.4rem; height: 1.4rem }
+
+@media (width >= 60rem) and (height < 56rem) {
+  .tray { --token-size: 1.8rem }
+  button { gap: 0; padding-block: 0.15rem 0 }
+}

@@ -3,6 +3,7 @@ import browser
 import router
 import widgets/toasts
 import ../book/editing { Work, editor }
+import ../book/scrolling
 import ../book/spellbook { Spellbook }
 import ../rules/animals { Animal }
 import ../rules/notation
@@ -19,12 +20,12 @@ pub view FieldScreen(edit spell: Text, edit row: Text, edit reader: Reader) {
   live link = links.open(@spell, @row, router.query("reader"))
   live book = editor(@link.work, on.change: keep(value))
   live parade = Parade(@reader.read_aloud(@book.spell), @book.work.start)
-  live show = player(@parade)
+  live show = player(@parade, on.read: scrolling.show_reading(@book.draft, value))
 
   task rewind {
     restart on @book.work, @reader
 
-    @show.seek(0)
+    @show.reset()
   }
 
   fn keep(work: Work) {
@@ -78,7 +79,10 @@ pub view FieldScreen(edit spell: Text, edit row: Text, edit reader: Reader) {
         player={@show}
         voices={Reader.all}
         reader={@reader}
-        on.choose={@reader = value}
+        on.choose={
+          @reader = value
+          @show.seek(0)
+        }
       />
       <StartingRow row={@book.work.start} on.change={@book.apply(:set_start(value))}/>
     </div>

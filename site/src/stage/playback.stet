@@ -2,7 +2,8 @@
 import ../rules/parade { Parade }
 import ../sound
 
-pub helper player(parade: Parade) {
+// `on.read` hears the position of the charm to look at, whenever the parade is played or wound.
+pub helper player(parade: Parade, on.read: Size?) {
   var position = 0
 
   pub live last_step = parade.moves.size
@@ -15,14 +16,25 @@ pub helper player(parade: Parade) {
 
   pub fn seek(to: Int) {
     run.stop()
-    @position = to.clamp(0, @last_step)
+    go_to(to.clamp(0, @last_step))
+  }
+
+  // This is for after an edit, so it doesn't call the writer away to look at another charm.
+  pub fn reset() {
+    run.stop()
+    @position = 0
   }
 
   pub fn pause() { run.stop() }
 
   pub fn play() {
-    if @is_over { @position = 0 }
+    go_to(if @is_over { 0 } else { @step })
     run()
+  }
+
+  fn go_to(to: Int) {
+    @position = to
+    on.read(if @is_over { parade.moves.last()?.charm } else { parade.moves[@step].charm })
   }
 
   action run() {
@@ -31,7 +43,7 @@ pub helper player(parade: Parade) {
     while not @is_over {
       await sleep(@beat)
       if parade.moves.get(@step) is some(move) { sound.announce(parade.spell[move.charm].make) }
-      @position = @step + 1
+      go_to(@step + 1)
     }
   }
 }
