@@ -14,14 +14,6 @@ only been tried in Chromium.
 
 Serve it at the top of a site, with index.html as the answer to /field and /puzzles/….
 
-## Questions for the owner
-
-- **Should Follow the leader need 4 charms for gold?** The wizard's spell has 5, and one of 4 exists.
-  It's still 5, since a lower par would turn gold rosettes that have been won blue.
-- **Is it worth moving saved games to sturdier storage?** If the browser is killed, the last few
-  seconds of play can be lost, and Stet's guide says up to a minute. If two tabs save within a few
-  milliseconds, one change can be lost. Stet has other kinds of storage for each of these.
-
 ## Playing
 
 Choose a side of a charm, and pick animals from the tray or type their first letters. Drag the charms
@@ -29,9 +21,13 @@ into order, and press **Cast the spell**. If a test fails, it's played on the st
 the stage has a column for every step, and dragging along it rewinds the parade.
 
 A spell that passes wins a rosette, which is gold if it has no more charms than the wizard's own.
+**My best spell** brings back your shortest win, so it's safe to clear the book and try for better.
 Puzzles can be played in any order. Your spells and rosettes are saved in the browser. The open
 field's spell and starting row are kept only in its address, and Undo covers both. If part of a
 link can't be read, or is too large, the field says so.
+
+Saving has two limits. If the browser is killed, the last few seconds of play can be lost, and at
+worst a minute. If two tabs save within a few milliseconds, one of the two changes can be lost.
 
 ## The rules
 
@@ -53,6 +49,7 @@ Decided here:
   animals, or has taken 400 steps.
 - A spell has up to 12 charms, with up to 4 animals on a side. A charm with nothing to find never
   applies, and isn't counted.
+- Follow the leader's par is 5, though it can be won in 4, since beating the wizard is a treat.
 - Two tabs on the same puzzle show the same spell. Undo takes back the latest change, whichever tab
   made it.
 - Each puzzle keeps its best winning spell, exactly as it was cast. That's the one with the fewest
@@ -135,7 +132,7 @@ The compiler also checks that only saved.stet and sound.stet use the browser's s
 - That each puzzle is in the right chapter, that it can be solved in the wizard's number of charms,
   and that the apprentice ruins the wizard's draft. A shorter spell may exist.
 - That spells and wins reach the browser's storage and come back, with two tabs open too, and that a
-  game saved by the first version still opens. The last question above says when a save can be lost.
+  game saved by the first version still opens.
 - That each winning cast is recorded, and that My best spell gives back the right spell and its count.
 - That the stage plays the chosen row in the chosen voice, and all that's drawn: the animals, the
   chart, the marks and the figures.
