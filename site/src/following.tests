@@ -127,6 +127,25 @@ test "a cast, a test row or another reader brings back a book that was scrolled 
   }
 }
 
+test "in the open field, the book follows a new reader, and a parade that Play starts" {
+  set_time_limit(120s)
+  size = (1366, 650)
+  tab = open_sized(size, field_with(twelve_charms()))
+  tab.set_frame_rate(4)
+  place = stage(tab)
+  for reader in ["Bram", "Marigold"] {
+    tab.scroll_by(css(".pages"), 0.0, -2000.0)
+    tab.click(reader)
+    expect_followed(tab, size, place)
+  }
+
+  tab.click("Play")
+  while tab.is_enabled("Step forward") {
+    wait(700ms)
+    expect_followed(tab, size, place)
+  }
+}
+
 test "the side that's being written is in sight, wherever the parade had got to" {
   set_time_limit(120s)
   size = each((1366, 650), (1280, 800))
