@@ -44,7 +44,9 @@ Decided here:
   "duck" and "hen".
 - A spell has to pass as the wizard reads it too. Otherwise a swap could be beaten just by writing
   the wrong word.
-- A puzzle's tests are the four rows on show, and those in its barn, which the table below gives.
+- Each of the sixteen is tested on its four rows on show, and those in its barn, which the table below
+  gives.
+- Every puzzle shows its par from the start.
 - A spell that hasn't stopped is called off, and fails, when it repeats a row, has more than 120
   animals, or has taken 400 steps.
 - A spell has up to 12 charms, with up to 4 animals on a side. A charm with nothing to find never
@@ -61,6 +63,8 @@ Decided here:
 - In a window of at least 960×512, the charms scroll inside the book, and the stage stays still. After
   a cast, and at each step that's played or wound to, the charm that's being read is in sight with at
   least four others, or with all of a shorter spell. That never moves the cursor or the focus.
+- At 1366×650, a cast leaves its whole verdict in sight, with the stage and five charms.
+- The badge for a misread animal never covers another animal, or its own one's head.
 - There, moving the cursor or making an edit brings the cursor's side into sight, except that removing
   a charm leaves the book where it is. An edit stops the parade. Moving the cursor doesn't, so the book
   goes back to the parade at its next step.
@@ -86,6 +90,53 @@ depends on where an animal stands, the request says so.
 | The election | Ducks and hens, with more ducks | 7 |
 | Follow the leader | A goose and a duck, then any ducks and hens | 8 |
 | About face | A cat, then any ducks and hens | 7 |
+
+## Puzzles for friends
+
+**Set a puzzle** is in the Puzzles menu. You write a spell, and give:
+
+- A title of 1 to 40 characters, and a request of 1 to 200, both plain text.
+- Any of the apprentices. The wizard always reads too.
+- One to four different rows to show, of 1 to 12 animals.
+- Perhaps a barn, which has a beginning of up to two animals, the kinds that may follow, and how many
+  may, up to 10. It holds every such row that isn't empty or on show, shortest first.
+
+There can be 150 tests in all. Each requests the row that your spell leaves when the wizard reads it,
+and par is your count of finished charms. The draft is saved in the browser.
+
+A cast earns **Copy puzzle link** if the wizard stops on every test, leaves at most 24 animals on each
+and changes at least one, and every chosen apprentice passes them all. Otherwise it says why, and puts
+any row that's to blame on stage. The link is offered only while the spell, rows, barn and apprentices
+are as they were cast, and it carries the words that are on screen. It holds the whole puzzle, and
+nothing of the spell but its par. Setting a puzzle wins no rosette.
+
+The link opens a puzzle that plays like the sixteen, with a blank book, all seven animals and no hint.
+It's then listed under **From friends**, latest arrival first, and its link can be copied again. These
+puzzles don't count toward the sixteen or their ending. Two links are the same puzzle exactly when their
+words, readers, tests, rows on show and par are the same. A link that's cut short, unreadable or past
+the limits opens no puzzle, saves nothing, and says so.
+
+These must always hold:
+
+- Any puzzle link that the game gives can be won in its par, whoever of its readers reads.
+- A friend gets exactly the puzzle that was set, or is told that the link is broken.
+- A win counts only for the very puzzle that was won, and no rosette or best spell is lost or made worse.
+
+Decided here:
+
+- A character is a Unicode code point, so 🦆 is one, and a flag is two. Words are sent exactly as they
+  were typed, but a title or a request that's all spaces counts as empty.
+- The rows on show are numbered, so the same rows in another order make another puzzle. Two barns that
+  hold the same rows make the same one, however they were described.
+- A row on show that's empty or repeated is refused, and not skipped.
+- If several things are wrong, a cast blames the rows first, then the wizard, and then an apprentice.
+- A puzzle arrives when its link is first opened. Opening it again doesn't move it up the list.
+- A friend's puzzle has no Next puzzle button.
+- There's one draft, which every tab shows. Undo covers just its spell. After a reload, it has to be
+  cast again to earn its link.
+
+**A link that's made by hand may be unwinnable,** since it has no spell to check. Its checksum catches
+accidents, and not forgery. Anyone who decodes a link can read its barn and the requested rows.
 
 ## What's proved
 
