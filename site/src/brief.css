@@ -1,3 +1,5 @@
+header { display: flex; flex-wrap: wrap; align-items: baseline; justify-content: space-between; gap: 0 0.6rem }
+.par { font-size: 0.78rem; font-weight: 700; line-height: 1.2 }
 .chapter { color: #75664f; font-size: 0.72rem; font-weight: 700; letter-spacing: 0.06em; text-transform: uppercase }
 
 .habits { display: grid; gap: 0.25rem; padding: 0.5rem 0.7rem; border-radius: 0.7rem; background: #fbe3d3 }

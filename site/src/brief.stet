@@ -6,7 +6,10 @@ pub view Brief(puzzle: Puzzle) {
   live apprentices = puzzles.readers(puzzle.chapter).filter(reader => reader != :wizard)
 
   <section class="brief paper">
-    <p class="chapter">"Puzzle {puzzle.number()} · {puzzle.chapter.title}"</p>
+    <header>
+      <p class="chapter">"Puzzle {puzzle.number()} · {puzzle.chapter.title}"</p>
+      <p class="par">"The wizard’s par: {puzzle.par}"</p>
+    </header>
     <h1>{puzzle.title}</h1>
     <p>{puzzles.request(puzzle)}</p>
     if not @apprentices.is_empty() {

@@ -1,7 +1,7 @@
 // What's in sight while a parade is followed, and while a spell is written.
 import random
 import test_tabs { BoundingBox, BrowserTab, css, open_blank_tab, wait }
-import ./helpers { SilentSpeaker, book }
+import ./helpers { SilentSpeaker, book, status }
 import ./rules/puzzles { Puzzle }
 import ./rules/solutions { solution }
 import ./speaker { Speaker }
@@ -209,6 +209,35 @@ test "on a laptop, each request is in sight with its habits, and so is a hint th
     tab.click("Hint")
     wait(500ms)
     expect is_in_brief(tab, "details p")
+  }
+}
+
+fn expect_verdict_in_sight(tab: BrowserTab) {
+  expect is_between(tab.bounding_box(css("#verdict")), 0.0, 650.0)
+  expect is_between(stage(tab), 0.0, 650.0)
+  expect in_sight(tab, (1366, 650), ".charm").size >= min(5, tab.count(css(".charm")))
+}
+
+test "on a laptop, Back of the line shows its par, and why the wizard's draft fails" {
+  tab = open_sized((1366, 650), "/puzzles/queue")
+  expect tab.is_visible("The wizard’s par: 5") and is_in_brief(tab, ".par")
+  place = stage(tab)
+  tab.click("Cast the spell")
+  expect status(tab) == "Not yet. The spell goes wrong on row 1 when Pip reads it."
+  expect_verdict_in_sight(tab)
+  expect stage(tab) == place
+}
+
+test "on a laptop, every puzzle's verdict is in sight after a cast, wherever the page was" {
+  set_time_limit(120s)
+  tab = open_sized((1366, 650), "/", about_face: twelve_charms())
+  for puzzle in Puzzle.all {
+    tab.visit("/puzzles/{puzzle.name}")
+    tab.click("Cast the spell")
+    expect_verdict_in_sight(tab)
+    tab.scroll_by(css("#theater"), 0.0, 2000.0)
+    tab.press("ctrl+enter")
+    expect_verdict_in_sight(tab)
   }
 }
 

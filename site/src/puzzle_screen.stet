@@ -41,6 +41,9 @@ pub view PuzzleScreen(puzzle: Puzzle) {
   fn replay() {
     @show.seek(0)
     @show.play()
+
+    // The stage goes last, so it wins if there isn't room for both.
+    if scrolling.is_desk_pinned() { Window.scroll_into_view("verdict") }
     Window.scroll_into_view("theater")
   }
 

@@ -9,3 +9,8 @@ test "a request says where the animals stand, if its barn depends on that" with 
   )
   expect open_tab("/puzzles/{puzzle.name}").has_text(css(".brief"), words)
 }
+
+test "each puzzle shows its par before it's won" with test_tabs {
+  (puzzle, par) = each((Puzzle.hens, 1), (Puzzle.queue, 5), (Puzzle.reversal, 9))
+  expect open_tab("/puzzles/{puzzle.name}").texts(css(".par")) == ["The wizard’s par: {par}"]
+}

@@ -1,7 +1,7 @@
 .trials { padding: 0.6rem 0.9rem 0.9rem }
 header { display: flex; flex-wrap: wrap; align-items: baseline; gap: 0 0.8rem; margin: 0 0.2rem 0.5rem }
 h2 { margin: 0; font: 700 1.15rem var(--font-heading) }
-p { margin: 0; font-size: 0.88rem }
+p { margin: 0; font-size: 0.88rem; scroll-margin: 0.5rem }
 .failed { color: var(--fail); font-weight: 600 }
 .passed { color: var(--pass); font-weight: 600 }
 

@@ -18,6 +18,7 @@ pub view TrialList(exam: examiner, on.choose: Size) {
     <header>
       <h2>"Tests"</h2>
       <p
+        id="verdict"
         role="status"
         class.failed={exam.verdict is :failed(_)}
         class.passed={exam.verdict is :passed(_)}

@@ -15,10 +15,12 @@ pub fn show_reading(draft: Draft, due: Size?) {
 
 pub fn show_cursor(draft: Draft) { show(draft.cursor.line) }
 
+// Where the desk isn't pinned, the page would scroll, and take the stage away.
 fn show(line: Int) {
-  // This is where style.css pins the desk. Elsewhere the page would scroll, and take the stage
-  // away.
-  if Window.matches_media("(min-width: 60rem) and (min-height: 32rem)") {
-    Window.scroll_into_view(line_id(line))
-  }
+  if is_desk_pinned() { Window.scroll_into_view(line_id(line)) }
+}
+
+// This is the query in style.css.
+pub fn is_desk_pinned() -> Bool {
+  Window.matches_media("(min-width: 60rem) and (min-height: 32rem)")
 }

@@ -100,6 +100,11 @@
   .incantation { font-size: 0.95rem }
 }
 
+/* On a laptop, the field gives way so that the verdict fits under the theater. */
+@media (width >= 60rem) and (height < 56rem) {
+  .field:has(+ .request) { max-height: max(9rem, 100dvh - 30.5rem) }
+}
+
 @media (prefers-reduced-motion: no-preference) {
   .actor {
     --move: calc(var(--beat) * 0.55);
