@@ -172,3 +172,21 @@ test "a charm can be dragged, and a drag that's called off changes nothing" {
   tab.drag(handle, "Add a charm")
   expect book(tab) == ["hen → nobody", "pig → nobody", "duck → nobody"]
 }
+
+test "a misread animal's badge covers no other animal, and leaves its own one's face clear" {
+  size = each((1366, 650), (1440, 1000), (340, 700))
+  tab = open_tab("/field?spell=dhdh-hhdd.pd-mh.ghdm-hhh.dddd-d&reader=bram")
+  tab.resize(size.0, size.1)
+  animals = tab.bounding_boxes(css(".word > .token"))
+  badges = tab.bounding_boxes(css(".slip"))
+  expect badges.size == 20
+  for badge in badges {
+    // Its own animal is the first that it could touch, to its right. They all face right.
+    own = animals.first_where(box => box.y > badge.y and box.x > badge.x - 0.5)
+      else panic("the badge has no animal")
+    face = test_tabs.BoundingBox { ..own, x: own.x + own.width * 0.4, y: own.y + own.height * 0.2 }
+    expect not badge.overlaps(face) and animals.all(box => box == own or not badge.overlaps(box))
+  }
+
+  expect not tab.overflows_horizontally(css("html, .slot"))
+}

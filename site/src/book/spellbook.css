@@ -41,16 +41,19 @@ h2 { margin: 0 auto 0 0; font: 700 1.15rem var(--font-heading) }
 /* This is the caret. */
 .slot[aria-pressed="true"]::after { content: ""; flex: none; width: 2px; height: 1.6rem; background: var(--primary) }
 
-.word { position: relative; display: flex }
+.word { position: relative; display: flex; justify-content: flex-end }
+
+/* A badge has room of its own, behind its animal, which faces right. In a full side that room shrinks,
+   and the badge moves in over the animal's back. */
+.word:has(.slip) { flex: 0 1 calc(var(--token-size) + 0.9rem) }
 
 .slip {
   --token-size: min(0.9rem, 3.3cqw);
   position: absolute;
   z-index: 1;
-  top: -0.5rem;
-  left: -0.15rem;
+  top: -0.6rem;
+  left: 0;
   display: flex;
-  padding: 1px;
   border: 1px solid var(--fail);
   border-radius: 50% 50% 0 50%;
   background: white;
@@ -85,6 +88,6 @@ footer {
   header { padding-block: 0.35rem 0.2rem }
   .charm { --token-size: min(1.8rem, 6.6cqw); padding-block: 0.125rem }
   .slot { height: 2.125rem }
-  .slip { top: -0.35rem }
+  .slip { top: -0.3rem }
   footer { gap: 0.4rem; padding-block: 0.25rem 0.4rem }
 }
