@@ -53,7 +53,7 @@ fn herd(puzzle: Puzzle) -> List<Row> {
 
 // The rows that have `head`, and then up to `longest` animals of these kinds. None is empty. Short
 // ones are first, since they make the clearest failures.
-fn every_row(head: Str, kinds: Str, longest: Int) -> List<Row> {
+pub fn every_row(head: Str, kinds: Str, longest: Int) -> List<Row> {
   var latest: List<Row> = [row(head)]
   var rows = latest.filter(start => not start.is_empty())
   for _ in 0..longest {
