@@ -1,0 +1,57 @@
+// A challenge as the text that goes in its link: JSON in base64, a dot, and a checksum.
+import codec
+import crc
+import json { Json }
+import ./challenges { Challenge }
+import ./charms { Charm }
+import ./judge { Trial }
+import ./notation
+import ./readers { Reader }
+
+// To keep a link short, its tests are written as charms are, with the requested row after the dash.
+data Packed { title: Text, request: Text, readers: List<Reader>, tests: Text, shown: Int, par: Int }
+
+Packed is Json { is_saved = true }
+
+pub fn write(challenge: Challenge) -> Text {
+  pairs = challenge.trials.map(trial => Charm { find: trial.start, make: trial.wanted })
+  seal(json.encode(Packed {
+    title: challenge.title,
+    request: challenge.request,
+    readers: challenge.readers,
+    tests: notation.write(pairs),
+    shown: challenge.shown_count,
+    par: challenge.par,
+  }))
+}
+
+// Returns none for a code that's cut short, changed, unreadable or past the limits.
+pub fn open(code: Str) -> Challenge? {
+  challenge = try parse(code)
+  if challenge.is_within_limits() { challenge } else { none }
+}
+
+fn parse(code: Str) -> Challenge? {
+  packed = try json.try_decode<Packed>(try unseal(code))
+  pairs = try notation.parse(packed.tests)
+  Challenge {
+    title: packed.title,
+    request: packed.request,
+    readers: packed.readers,
+    trials: pairs.map(pair => Trial { start: pair.find, wanted: pair.make }),
+    shown_count: packed.shown,
+    par: packed.par,
+  }
+}
+
+fn seal(text: Str) -> Text {
+  body = codec.base64_url(text)
+  "{body}.{crc.crc32(0, body)}"
+}
+
+fn unseal(code: Str) -> Text? {
+  (body, some(checksum)) = code.cut('.') else return none
+  if checksum != "{crc.crc32(0, body)}" { return none }
+  bytes = try codec.from_base64_exact(body, codec.base64_url_safe)
+  "{try bytes.utf8()}"
+}
