@@ -55,3 +55,18 @@ fn unseal(code: Str) -> Text? {
   bytes = try codec.from_base64_exact(body, codec.base64_url_safe)
   "{try bytes.utf8()}"
 }
+
+// A friend gets exactly the puzzle that was written, so no two puzzles share a code.
+pub proof fn reads_back(challenge: Challenge) {
+  claim parse(write(challenge)) == challenge
+
+  proof notation.reads_back(challenge.trials.map(trial => Charm {
+    find: trial.start,
+    make: trial.wanted,
+  }))
+}
+
+pub proof fn cut_short_is_broken(challenge: Challenge, cut: Str) {
+  require cut.bytes.is_prefix_of(write(challenge).bytes) and cut != write(challenge)
+  claim open(cut) is none
+}
