@@ -30,7 +30,9 @@ view Home() at "/" in Layout {
   <title>"Too Many Ducks"</title>
 }
 
-view Play(puzzle: Puzzle) at "/puzzles/{puzzle}" in Layout { <PuzzleScreen puzzle={puzzle}/> }
+view Play(puzzle: Puzzle) at "/puzzles/{puzzle}" in Layout {
+  <PuzzleScreen puzzle={:built_in(puzzle)}/>
+}
 
 view Field(
   edit spell: Text = Curiosity.fibonacci.spell,

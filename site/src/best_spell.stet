@@ -1,10 +1,10 @@
 // The button that brings back a puzzle's best winning spell, if it has one.
+import ./rules/any_puzzle { AnyPuzzle }
 import ./rules/charms { Spell }
 import ./rules/progress { count_charms }
-import ./rules/puzzles { Puzzle }
 import ./saved
 
-pub view BestSpell(puzzle: Puzzle, on.choose: Spell) {
+pub view BestSpell(puzzle: AnyPuzzle, on.choose: Spell) {
   live best = saved.best.spell(puzzle)
 
   if @best is some(spell) {

@@ -1,17 +1,23 @@
 // What a puzzle asks for, and who will be reading the spell.
 import ./art/people { Portrait }
-import ./rules/puzzles { Puzzle }
+import ./rules/any_puzzle { AnyPuzzle }
+import ./rules/puzzles
 
-pub view Brief(puzzle: Puzzle) {
-  live apprentices = puzzles.readers(puzzle.chapter).filter(reader => reader != :wizard)
+pub view Brief(puzzle: AnyPuzzle) {
+  live apprentices = puzzle.readers().filter(reader => reader != :wizard)
 
   <section class="brief paper">
     <header>
-      <p class="chapter">"Puzzle {puzzle.number()} · {puzzle.chapter.title}"</p>
-      <p class="par">"The wizard’s par: {puzzle.par}"</p>
+      <p class="chapter">
+        match puzzle {
+          :built_in(own) => "Puzzle {own.number()} · {own.chapter.title}"
+          :from_friend(_) => "From a friend"
+        }
+      </p>
+      <p class="par">"The {puzzle.author()}’s par: {puzzle.par()}"</p>
     </header>
-    <h1>{puzzle.title}</h1>
-    <p>{puzzles.request(puzzle)}</p>
+    <h1>{puzzle.title()}</h1>
+    <p>{puzzle.request()}</p>
     if not @apprentices.is_empty() {
       <div class="habits">
         for reader in @apprentices {
@@ -20,15 +26,17 @@ pub view Brief(puzzle: Puzzle) {
           </p>
         }
         <small>
-          if puzzle.starter != "" { "The wizard’s draft only works when he reads it. " }
+          if puzzle.starter() != "" { "The wizard’s draft only works when he reads it. " }
           "Your spell has to work whoever reads it, the wizard included."
         </small>
       </div>
     }
     // In a short window the brief scrolls, and the hint would open below its edge.
-    <details id="hint" on.toggle={Window.scroll_into_view("hint")}>
-      <summary>"Hint"</summary>
-      <p>{puzzles.hint(puzzle)}</p>
-    </details>
+    if puzzle is :built_in(own) {
+      <details id="hint" on.toggle={Window.scroll_into_view("hint")}>
+        <summary>"Hint"</summary>
+        <p>{puzzles.hint(own)}</p>
+      </details>
+    }
   </section>
 }

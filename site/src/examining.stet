@@ -1,16 +1,16 @@
 // Puts a spell to a puzzle's tests, and chooses which reading to put on stage.
+import ./rules/any_puzzle { AnyPuzzle }
 import ./rules/charms { Spell }
 import ./rules/judge { Failure }
-import ./rules/puzzles { Puzzle }
 import ./rules/readers { Reader }
-import ./rules/trials { shown_count, trials_of }
 import ./rules/wins { Win }
 
 pub type Verdict = uncast | failed(Failure) | passed(Win)
 
-pub helper examiner(puzzle: Puzzle, written: Spell) {
-  pub live trials = trials_of(puzzle)
-  pub live voices = puzzles.readers(puzzle.chapter)
+pub helper examiner(puzzle: AnyPuzzle, written: Spell) {
+  pub live trials = puzzle.trials()
+  pub live shown_count = puzzle.shown_count()
+  pub live voices = puzzle.readers()
   pub live spell = written
 
   // The trial and the reader that are on stage.
@@ -19,7 +19,7 @@ pub helper examiner(puzzle: Puzzle, written: Spell) {
 
   // A row from the barn stays out while the spell is being mended.
   var from_barn: List<Size> = []
-  pub live listed = List.filled_by(shown_count, index => Size(index)) + @from_barn
+  pub live listed = List.filled_by(@shown_count, index => Size(index)) + @from_barn
 
   // A verdict is kept with the spell that earned it, so it can't be shown for any other.
   var latest: (Spell, Verdict)? = none
@@ -44,7 +44,7 @@ pub helper examiner(puzzle: Puzzle, written: Spell) {
       @reader = first.reader
     }
 
-    if @watched >= shown_count { @from_barn = [@watched] }
+    if @watched >= @shown_count { @from_barn = [@watched] }
     @latest = (written, :failed(Failure { trial: @watched, reader: first_to_fail() else @reader }))
   }
 

@@ -47,7 +47,9 @@ view ChapterList(chapter: Chapter, on.leave) {
           <a href="/puzzles/{puzzle.name}" on.click={on.leave()}>
             <b>{puzzle.number()}</b>
             <span>{puzzle.title}</span>
-            if saved.current.rosette(puzzle) is some(rosette) { <Prize rosette={rosette}/> }
+            if saved.current.rosette(:built_in(puzzle)) is some(rosette) {
+              <Prize rosette={rosette}/>
+            }
           </a>
         </li>
       }

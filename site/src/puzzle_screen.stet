@@ -5,10 +5,9 @@ import ./book/scrolling
 import ./book/spellbook { Spellbook }
 import ./brief { Brief }
 import ./examining { examiner }
-import ./rules/animals
+import ./rules/any_puzzle { AnyPuzzle }
 import ./rules/notation
 import ./rules/parade { Parade }
-import ./rules/puzzles { Puzzle }
 import ./saved
 import ./stage/playback { player }
 import ./stage/theater { Theater }
@@ -16,9 +15,9 @@ import ./trial_list { TrialList }
 import ./victory { Victory }
 import ./workshop { Workshop }
 
-pub view PuzzleScreen(puzzle: Puzzle) {
-  live kinds = animals.row(puzzle.tray)
-  live starter = notation.spell(puzzle.starter)
+pub view PuzzleScreen(puzzle: AnyPuzzle) {
+  live kinds = puzzle.tray()
+  live starter = notation.spell(puzzle.starter())
   live kept = Work { spell: saved.current.spell(puzzle) }
   live book = editor(@kept, on.change: saved.keep_spell(puzzle, value.spell))
   live exam = examiner(puzzle, @book.spell)
@@ -48,7 +47,7 @@ pub view PuzzleScreen(puzzle: Puzzle) {
   }
 
   <Workshop editor={@book} kinds={@kinds} on.cast={cast()}>
-    <title>"{puzzle.title} · Too Many Ducks"</title>
+    <title>"{puzzle.title()} · Too Many Ducks"</title>
     <div class="desk">
       <Brief puzzle={puzzle}/>
       <Spellbook

@@ -1,9 +1,9 @@
 // The player's progress, as this browser keeps it.
 import storage
+import ./rules/any_puzzle { AnyPuzzle }
 import ./rules/best_spells { BestSpells }
 import ./rules/charms { Spell }
 import ./rules/progress { Progress }
-import ./rules/puzzles { Puzzle }
 import ./rules/wins { Win }
 
 live slot = storage.slot("progress", Progress())
@@ -15,7 +15,9 @@ live best_slot = storage.slot("best_spells", BestSpells())
 pub live current = @slot.value
 pub live best = @best_slot.value
 
-pub fn keep_spell(puzzle: Puzzle, spell: Spell) { @slot.change(it => it.keep_spell(puzzle, spell)) }
+pub fn keep_spell(puzzle: AnyPuzzle, spell: Spell) {
+  @slot.change(it => it.keep_spell(puzzle, spell))
+}
 
 pub fn record_win(win: Win) {
   @slot.change(it => it.record_win(win))

@@ -5,12 +5,11 @@ import ./art/people { Portrait }
 import ./examining { examiner }
 import ./rules/judge { Failure }
 import ./rules/readers { Reader }
-import ./rules/trials { shown_count }
 
 pub view TrialList(exam: examiner, on.choose: Size) {
   live status = match exam.verdict {
-    :uncast => "The spell has to work on these {shown_count} rows, and on {exam.trials.size - shown_count} more in the barn."
-    :failed(failure) => failure_text(failure)
+    :uncast => "The spell has to work on these {exam.shown_count} rows, and on {exam.trials.size - exam.shown_count} more in the barn."
+    :failed(failure) => failure_text(failure, exam.shown_count)
     :passed(_) => "All {exam.trials.size} rows came out right{if exam.voices.size > 1 { ", whoever read the spell" } else { "" }}."
   }
 
@@ -35,7 +34,7 @@ pub view TrialList(exam: examiner, on.choose: Size) {
             on.click={on.choose(index)}
           >
             <span class="label">
-              if index < shown_count { {index + 1} } else { "Barn" }
+              if index < exam.shown_count { {index + 1} } else { "Barn" }
             </span>
             <span class="rows">
               <Lineup row={exam.trials[index].start}/>
@@ -60,7 +59,7 @@ pub view TrialList(exam: examiner, on.choose: Size) {
   </section>
 }
 
-fn failure_text(failure: Failure) -> Text {
+fn failure_text(failure: Failure, shown_count: Int) -> Text {
   row = if failure.trial < shown_count { "row {failure.trial + 1}" } else { "a row from the barn" }
   if failure.reader == :wizard { return "Not yet. The spell goes wrong on {row}." }
   "Not yet. The spell goes wrong on {row} when {failure.reader.title} reads it."

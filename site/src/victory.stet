@@ -1,6 +1,7 @@
 // The banner for a spell that has passed.
 import icons { Icon }
 import ./art/prizes { Prize }
+import ./rules/any_puzzle { AnyPuzzle }
 import ./rules/progress
 import ./rules/wins { Win }
 import ./saved
@@ -9,7 +10,8 @@ import ./sound
 pub view Victory(win: Win) {
   live charm_count = progress.count_charms(win.spell)
   live unsolved = saved.current.first_unsolved()
-  live onward = win.puzzle.next() else @unsolved
+  live is_ending = win.puzzle is :built_in(_) and @unsolved is none
+  live onward = if win.puzzle is :built_in(own) { own.next() else @unsolved } else { none }
 
   task celebrate { sound.fanfare() }
 
@@ -17,10 +19,10 @@ pub view Victory(win: Win) {
     <span class="prize"><Prize rosette={progress.rosette_for(win.puzzle, @charm_count)}/></span>
     <p>
       <b>
-        if @unsolved is none { "Best in show! Every puzzle is solved." } else { "The spell holds!" }
+        if @is_ending { "Best in show! Every puzzle is solved." } else { "The spell holds!" }
       </b>
       <span>
-        "{@charm_count.with_noun("charm", "charms")}. {against_par(@charm_count, win.puzzle.par)}"
+        "{@charm_count.with_noun("charm", "charms")}. {against_par(@charm_count, win.puzzle)}"
       </span>
     </p>
     if @onward is some(next) {
@@ -31,11 +33,12 @@ pub view Victory(win: Win) {
   </div>
 }
 
-fn against_par(charm_count: Int, par: Int) -> Text {
+fn against_par(charm_count: Int, puzzle: AnyPuzzle) -> Text {
+  par = puzzle.par()
   if charm_count > par { return "Do it in {par} for a gold rosette." }
   if charm_count == par {
-    "That’s as short as the wizard’s own."
+    "That’s as short as the {puzzle.author()}’s own."
   } else {
-    "That beats the wizard’s {par}!"
+    "That beats the {puzzle.author()}’s {par}!"
   }
 }

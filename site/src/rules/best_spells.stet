@@ -1,15 +1,15 @@
 // Each puzzle's best winning spell. They're saved in the browser, under the puzzles' names.
 import json { Json }
+import ./any_puzzle { AnyPuzzle }
 import ./charms { Spell }
 import ./notation
 import ./progress { count_charms }
-import ./puzzles { Puzzle }
 import ./wins { Win, solves }
 
 pub type BestSpells { spells: Map<Text, Text> = Map() }
   // No puzzle's best spell is ever lost, or swapped for a longer one.
   claim every method {
-    every puzzle: Puzzle {
+    every puzzle: AnyPuzzle {
       if old @spell(puzzle) is some(before) and @spell(puzzle) returns after {
         after is some(now) and count_charms(now) <= count_charms(before)
       }
@@ -19,17 +19,17 @@ pub type BestSpells { spells: Map<Text, Text> = Map() }
 pub BestSpells is Json
 
 pub fn BestSpells.new() -> BestSpells {
-  claim every puzzle: Puzzle { result.spell(puzzle) is none }
+  claim every puzzle: AnyPuzzle { result.spell(puzzle) is none }
 
   BestSpells {}
 }
 
 // What's saved is judged again. If it had been damaged, it could otherwise pass for a short win,
 // which no real one would replace.
-pub fn BestSpells.spell(self, puzzle: Puzzle) -> Spell? {
+pub fn BestSpells.spell(self, puzzle: AnyPuzzle) -> Spell? {
   claim if result is some(best) { solves(best, puzzle) }
 
-  kept = try notation.parse(try @spells.get(puzzle.name))
+  kept = try notation.parse(try @spells.get(puzzle.name()))
   if wins.attempt(puzzle, kept) is :won(_) { kept } else { none }
 }
 
@@ -40,10 +40,10 @@ pub fn BestSpells.record_win(edit self, win: Win) {
     if is_longer { now == was } else { now == win.spell }
   }
 
-  claim every other: Puzzle { other == win.puzzle or @spell(other) == old @spell(other) }
+  claim every other: AnyPuzzle { other == win.puzzle or @spell(other) == old @spell(other) }
 
   if @spell(win.puzzle) is some(best) and count_charms(best) < count_charms(win.spell) { return }
 
   proof notation.reads_back(win.spell)
-  @spells[win.puzzle.name] = notation.write(win.spell)
+  @spells[win.puzzle.name()] = notation.write(win.spell)
 }

@@ -1,5 +1,6 @@
 // What a player has written and won. It's saved in the browser, under the puzzles' names.
 import json { Json }
+import ./any_puzzle { AnyPuzzle }
 import ./charms { Charm, Spell }
 import ./notation
 import ./puzzles { Puzzle }
@@ -20,58 +21,61 @@ pub Progress is Json
 pub type Rosette = blue | gold
 
 pub fn Progress.new() -> Progress {
-  claim every puzzle: Puzzle { result.best(puzzle) is none }
+  claim every puzzle: AnyPuzzle { result.best(puzzle) is none }
 
   Progress {}
 }
 
 // The spell as it was left, or else the puzzle's starter.
-pub fn Progress.spell(self, puzzle: Puzzle) -> Spell {
-  saved = @spells.get(puzzle.name) else puzzle.starter
-  notation.parse(saved) else notation.spell(puzzle.starter)
+pub fn Progress.spell(self, puzzle: AnyPuzzle) -> Spell {
+  saved = @spells.get(puzzle.name()) else puzzle.starter()
+  notation.parse(saved) else notation.spell(puzzle.starter())
 }
 
-pub fn Progress.keep_spell(edit self, puzzle: Puzzle, spell: [Charm]) {
+pub fn Progress.keep_spell(edit self, puzzle: AnyPuzzle, spell: [Charm]) {
   claim @spell(puzzle) == spell
-  claim every other: Puzzle {
-    other == puzzle or @spells.get(other.name) == (old @spells).get(other.name)
+  claim every other: AnyPuzzle {
+    other == puzzle or @spells.get(other.name()) == (old @spells).get(other.name())
   }
 
   proof notation.reads_back(spell)
-  @spells[puzzle.name] = notation.write(spell)
+  @spells[puzzle.name()] = notation.write(spell)
 }
 
 // The fewest charms that the puzzle has been solved in.
-pub fn Progress.best(self, puzzle: Puzzle) -> Int? { @fewest_charms.get(puzzle.name) }
+pub fn Progress.best(self, puzzle: AnyPuzzle) -> Int? { @fewest_charms.get(puzzle.name()) }
 
 pub fn Progress.record_win(edit self, win: Win) {
   spec used = count_charms(win.spell)
   claim @best(win.puzzle) == min(used, old @best(win.puzzle) else used)
-  claim every other: Puzzle { other == win.puzzle or @best(other) == old @best(other) }
+  claim every other: AnyPuzzle { other == win.puzzle or @best(other) == old @best(other) }
   claim @spells == old @spells
 
   charm_count = count_charms(win.spell)
-  @fewest_charms[win.puzzle.name] = min(charm_count, @best(win.puzzle) else charm_count)
+  @fewest_charms[win.puzzle.name()] = min(charm_count, @best(win.puzzle) else charm_count)
 }
 
-pub fn Progress.rosette(self, puzzle: Puzzle) -> Rosette? {
+pub fn Progress.rosette(self, puzzle: AnyPuzzle) -> Rosette? {
   claim (result is none) == (@best(puzzle) is none)
-  claim (result == :gold) == (@best(puzzle) is some(fewest) and fewest <= puzzle.par)
+  claim (result == :gold) == (@best(puzzle) is some(fewest) and fewest <= puzzle.par())
 
   rosette_for(puzzle, try @best(puzzle))
 }
 
-pub fn rosette_for(puzzle: Puzzle, charm_count: Int) -> Rosette {
-  if charm_count <= puzzle.par { :gold } else { :blue }
+pub fn rosette_for(puzzle: AnyPuzzle, charm_count: Int) -> Rosette {
+  if charm_count <= puzzle.par() { :gold } else { :blue }
 }
 
-pub fn Progress.solved_count(self) -> Int { Puzzle.all.count(puzzle => @best(puzzle) is not none) }
+// Friends' puzzles don't count toward the sixteen, or their ending.
+pub fn Progress.solved_count(self) -> Int {
+  Puzzle.all.count(puzzle => @best(:built_in(puzzle)) is not none)
+}
 
 pub fn Progress.first_unsolved(self) -> Puzzle? {
-  claim (result is none) == (every puzzle: Puzzle { @best(puzzle) is not none })
-  claim if result is some(puzzle) { @best(puzzle) is none }
+  claim (result is none) == (every puzzle: Puzzle { @best(:built_in(puzzle)) is not none })
+  claim if result is some(puzzle) { @best(:built_in(puzzle)) is none }
 
-  Puzzle.all.first_where(puzzle => @best(puzzle) is none)
+  Puzzle.all.first_where(puzzle => @best(:built_in(puzzle)) is none)
 }
 
 // Unfinished charms do nothing, so they aren't counted.

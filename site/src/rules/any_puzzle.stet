@@ -1,0 +1,71 @@
+// What's needed to play a puzzle, whether it's one of the sixteen or came from a friend.
+import ./animals { Animal, Row }
+import ./challenge_codes
+import ./challenges { Challenge }
+import ./judge { Trial }
+import ./puzzles { Puzzle }
+import ./readers { Reader }
+import ./trials
+
+pub type AnyPuzzle = built_in(Puzzle) | from_friend(Challenge)
+
+// Spells and wins are saved under this. A friend's has the whole puzzle in it, and not a hash, so
+// that no other puzzle can have the same.
+pub fn AnyPuzzle.name(self) -> Text {
+  match self {
+    :built_in(puzzle) => puzzle.name
+    :from_friend(challenge) => challenge_codes.write(challenge)
+  }
+}
+
+pub fn AnyPuzzle.title(self) -> Text {
+  match self {
+    :built_in(puzzle) => puzzle.title
+    :from_friend(challenge) => challenge.title
+  }
+}
+
+pub fn AnyPuzzle.request(self) -> Text {
+  match self {
+    :built_in(puzzle) => puzzles.request(puzzle)
+    :from_friend(challenge) => challenge.request
+  }
+}
+
+pub fn AnyPuzzle.readers(self) -> List<Reader> {
+  match self {
+    :built_in(puzzle) => puzzles.readers(puzzle.chapter)
+    :from_friend(challenge) => challenge.readers
+  }
+}
+
+pub fn AnyPuzzle.trials(self) -> List<Trial> {
+  match self {
+    :built_in(puzzle) => trials.trials_of(puzzle)
+    :from_friend(challenge) => challenge.trials
+  }
+}
+
+pub fn AnyPuzzle.shown_count(self) -> Int {
+  if self is :from_friend(challenge) { challenge.shown_count } else { trials.shown_count }
+}
+
+pub fn AnyPuzzle.par(self) -> Int {
+  match self {
+    :built_in(puzzle) => puzzle.par
+    :from_friend(challenge) => challenge.par
+  }
+}
+
+// Whose spell the par is from.
+pub fn AnyPuzzle.author(self) -> Text {
+  if self is :built_in(_) { "wizard" } else { "setter" }
+}
+
+pub fn AnyPuzzle.tray(self) -> Row {
+  if self is :built_in(puzzle) { animals.row(puzzle.tray) } else { Animal.all }
+}
+
+pub fn AnyPuzzle.starter(self) -> Text {
+  if self is :built_in(puzzle) { puzzle.starter } else { "" }
+}
