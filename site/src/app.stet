@@ -4,6 +4,7 @@ import widgets/toasts
 import widgets/tooltips
 import ./field/curiosities { Curiosity }
 import ./field/field_screen { FieldScreen }
+import ./friends/friend_screen { FriendScreen }
 import ./masthead { Masthead }
 import ./puzzle_screen { PuzzleScreen }
 import ./rules/puzzles { Puzzle }
@@ -33,6 +34,9 @@ view Home() at "/" in Layout {
 view Play(puzzle: Puzzle) at "/puzzles/{puzzle}" in Layout {
   <PuzzleScreen puzzle={:built_in(puzzle)}/>
 }
+
+// The puzzle is after the "#", so it's never sent to a server, which might refuse so long an address.
+view PlaySent() at "/puzzles/sent" in Layout { <FriendScreen code={router.fragment()}/> }
 
 view Field(
   edit spell: Text = Curiosity.fibonacci.spell,

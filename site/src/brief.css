@@ -2,6 +2,9 @@ header { display: flex; flex-wrap: wrap; align-items: baseline; justify-content:
 .par { font-size: 0.78rem; font-weight: 700; line-height: 1.2 }
 .chapter { color: #75664f; font-size: 0.72rem; font-weight: 700; letter-spacing: 0.06em; text-transform: uppercase }
 
+/* A friend's words are shown as they were typed, and may have no place to break. */
+.words { overflow-wrap: anywhere; white-space: pre-wrap }
+
 .habits { display: grid; gap: 0.25rem; padding: 0.5rem 0.7rem; border-radius: 0.7rem; background: #fbe3d3 }
 .habit { --portrait-size: 1.8rem; display: flex; align-items: center; gap: 0.5rem }
 small { color: inherit; font-size: 0.8rem; line-height: 1.35 }

@@ -16,8 +16,8 @@ pub view Brief(puzzle: AnyPuzzle) {
       </p>
       <p class="par">"The {puzzle.author()}’s par: {puzzle.par()}"</p>
     </header>
-    <h1>{puzzle.title()}</h1>
-    <p>{puzzle.request()}</p>
+    <h1 class="words" dir="auto">{puzzle.title()}</h1>
+    <p class="words" dir="auto">{puzzle.request()}</p>
     if not @apprentices.is_empty() {
       <div class="habits">
         for reader in @apprentices {

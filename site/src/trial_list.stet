@@ -8,9 +8,9 @@ import ./rules/readers { Reader }
 
 pub view TrialList(exam: examiner, on.choose: Size) {
   live status = match exam.verdict {
-    :uncast => "The spell has to work on these {exam.shown_count} rows, and on {exam.trials.size - exam.shown_count} more in the barn."
+    :uncast => task_text(exam.shown_count, exam.trials.size - exam.shown_count)
     :failed(failure) => failure_text(failure, exam.shown_count)
-    :passed(_) => "All {exam.trials.size} rows came out right{if exam.voices.size > 1 { ", whoever read the spell" } else { "" }}."
+    :passed(_) => success_text(exam.trials.size, exam.voices.size)
   }
 
   <section class="trials paper" aria-label="Tests">
@@ -57,6 +57,17 @@ pub view TrialList(exam: examiner, on.choose: Size) {
       }
     </ul>
   </section>
+}
+
+fn task_text(shown_count: Int, in_barn: Int) -> Text {
+  shown = if shown_count == 1 { "this row" } else { "these {shown_count} rows" }
+  if in_barn == 0 { return "The spell has to work on {shown}." }
+  "The spell has to work on {shown}, and on {in_barn} more in the barn."
+}
+
+fn success_text(trial_count: Int, reader_count: Int) -> Text {
+  rows = if trial_count == 1 { "The row" } else { "All {trial_count} rows" }
+  "{rows} came out right{if reader_count > 1 { ", whoever read the spell" } else { "" }}."
 }
 
 fn failure_text(failure: Failure, shown_count: Int) -> Text {
