@@ -4,6 +4,7 @@ import widgets/toasts
 import widgets/tooltips
 import ./field/curiosities { Curiosity }
 import ./field/field_screen { FieldScreen }
+import ./friends/copier { BrowserCopier, Copier }
 import ./friends/friend_screen { FriendScreen }
 import ./masthead { Masthead }
 import ./puzzle_screen { PuzzleScreen }
@@ -12,7 +13,7 @@ import ./rules/readers { Reader }
 import ./saved
 import ./speaker { BrowserSpeaker, Speaker }
 
-with Speaker = BrowserSpeaker {}
+with Speaker = BrowserSpeaker {}, Copier = BrowserCopier {}
 
 view Layout(children: view()) {
   <div class="site light">

@@ -3,6 +3,8 @@ import icons { Icon }
 import widgets/dialog
 import ./art/people { Portrait }
 import ./art/prizes { Prize }
+import ./friends/sharing { CopyLink }
+import ./rules/challenge_codes
 import ./rules/puzzles { Chapter, Puzzle }
 import ./saved
 
@@ -26,10 +28,41 @@ pub view PuzzleMenu() {
           <Icon name={icons.x}/>
         </button>
       </header>
+      <FriendList on.leave={@is_open = false}/>
       for chapter in Chapter.all {
         <ChapterList chapter={chapter} on.leave={@is_open = false}/>
       }
     </dialog.Dialog>
+  }
+}
+
+view FriendList(on.leave) {
+  live challenges = saved.arrivals.challenges()
+
+  if not @challenges.is_empty() {
+    <section class="friends">
+      <h3>"From friends"</h3>
+      <ul>
+        for challenge in @challenges key challenge_codes.write(challenge) {
+          <li>
+            <a href={sharing.path(challenge)} on.click={on.leave()}>
+              <span dir="auto">{challenge.title}</span>
+              <small>{challenge.trials.size.with_noun("test", "tests")}</small>
+              if saved.current.rosette(:from_friend(challenge)) is some(rosette) {
+                <Prize rosette={rosette}/>
+              }
+            </a>
+            <CopyLink
+              class="icon ghost"
+              aria-label="Copy the link to {challenge.title}"
+              challenge={challenge}
+            >
+              <Icon name={icons.link}/>
+            </CopyLink>
+          </li>
+        }
+      </ul>
+    </section>
   }
 }
 

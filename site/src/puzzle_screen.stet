@@ -5,6 +5,7 @@ import ./book/scrolling
 import ./book/spellbook { Spellbook }
 import ./brief { Brief }
 import ./examining { examiner }
+import ./friends/sharing { CopyLink }
 import ./rules/any_puzzle { AnyPuzzle }
 import ./rules/notation
 import ./rules/parade { Parade }
@@ -65,6 +66,9 @@ pub view PuzzleScreen(puzzle: AnyPuzzle) {
           <button class="ghost small" on.click={@book.apply(:set_spell(@starter))}>
             "Start over"
           </button>
+        }
+        if puzzle is :from_friend(challenge) {
+          <CopyLink class="ghost small" challenge={challenge}>"Copy puzzle link"</CopyLink>
         }
       </Spellbook>
     </div>

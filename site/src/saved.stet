@@ -1,7 +1,9 @@
 // The player's progress, as this browser keeps it.
 import storage
 import ./rules/any_puzzle { AnyPuzzle }
+import ./rules/arrivals { Arrivals }
 import ./rules/best_spells { BestSpells }
+import ./rules/challenges { Challenge }
 import ./rules/charms { Spell }
 import ./rules/progress { Progress }
 import ./rules/wins { Win }
@@ -12,8 +14,11 @@ live slot = storage.slot("progress", Progress())
 // Progress at its next edit.
 live best_slot = storage.slot("best_spells", BestSpells())
 
+live arrivals_slot = storage.slot("from_friends", Arrivals())
+
 pub live current = @slot.value
 pub live best = @best_slot.value
+pub live arrivals = @arrivals_slot.value
 
 pub fn keep_spell(puzzle: AnyPuzzle, spell: Spell) {
   @slot.change(it => it.keep_spell(puzzle, spell))
@@ -23,3 +28,5 @@ pub fn record_win(win: Win) {
   @slot.change(it => it.record_win(win))
   @best_slot.change(it => it.record_win(win))
 }
+
+pub fn receive(challenge: Challenge) { @arrivals_slot.change(it => it.add(challenge)) }

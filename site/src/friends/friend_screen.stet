@@ -2,9 +2,16 @@
 import ../masthead { Masthead }
 import ../puzzle_screen { PuzzleScreen }
 import ../rules/challenge_codes
+import ../saved
 
 pub view FriendScreen(code: Text) {
   live opened = challenge_codes.open(code)
+
+  task arrive {
+    restart on code
+
+    if @opened is some(challenge) { saved.receive(challenge) }
+  }
 
   if @opened is some(challenge) {
     // Links differ only after their "#", which alone wouldn't start the screen afresh.

@@ -1,4 +1,5 @@
 // Puzzles from friends, which are made here without the setter's screen.
+import test_tabs { BrowserTab, css }
 import ../rules/animals { Animal, Row, row }
 import ../rules/challenge_codes
 import ../rules/challenges { Challenge }
@@ -19,4 +20,24 @@ pub fn hens_first(longest: Int) -> Challenge {
     shown_count: 2,
     par: 1,
   }
+}
+
+// The list under "From friends", as in ["Hens first, 30 tests, gold rosette"].
+pub fn from_friends(tab: BrowserTab) -> List<Text> {
+  tab.click("Puzzles")
+  entries = List.filled_by(tab.count(css(".friends li")), index => {
+    link = ".friends li:nth-child({index + 1}) a"
+    var parts = tab.texts(css("{link} > :is(span, small)"))
+    if tab.count(css("{link} svg")) > 0 { parts.push(tab.name_of(css("{link} svg"))) }
+    parts.join(", ")
+  })
+
+  tab.click("Close")
+  entries
+}
+
+// The address in the link that was last copied.
+pub fn copied_path(tab: BrowserTab) -> Text {
+  link = tab.copied() else panic("nothing was copied")
+  link.strip_prefix("https://page.test") else panic("the link is to another site")
 }

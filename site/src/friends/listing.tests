@@ -1,0 +1,84 @@
+import test_tabs { css, open_tab }
+import ../helpers { SilentSpeaker, book, status, write }
+import ../rules/challenges { Challenge }
+import ../speaker { Speaker }
+import ./copier { Copier }
+import ./samples { copied_path, from_friends, hens_first, path }
+
+with test_tabs, Speaker = SilentSpeaker {}
+
+test "puzzles are listed once each, latest arrival first, and share nothing under one title" {
+  tab = open_tab("/")
+  expect from_friends(tab) == []
+  tab.visit(path(hens_first(4)))
+  write(tab, "dh-hd")
+  tab.click("Cast the spell")
+
+  tab.visit(path(hens_first(5)))
+  expect book(tab) == ["nobody → nobody"] and tab.count(css("#best-size")) == 0
+  both: List<Text> = ["Hens first, 62 tests", "Hens first, 30 tests, gold rosette"]
+  expect from_friends(tab) == both
+
+  tab.visit(path(hens_first(4)))
+  tab.reload()
+  expect book(tab) == ["duck, hen → hen, duck"] and from_friends(tab) == both
+}
+
+test "going from one friend's puzzle to another takes no spell, verdict or Undo along" {
+  tab = open_tab(path(hens_first(4)))
+  tab.visit(path(hens_first(5)))
+  write(tab, "dh-hd")
+  tab.click("Cast the spell")
+  tab.click("Puzzles")
+  tab.click(css(".friends li:nth-child(2) a"))
+  expect status(tab) == "The spell has to work on these 2 rows, and on 28 more in the barn."
+  expect book(tab) == ["nobody → nobody"] and tab.is_disabled("Undo")
+  tab.press("p")
+  expect book(tab) == ["pig → nobody"]
+
+  tab.back()
+  expect book(tab) == ["duck, hen → hen, duck"]
+  expect from_friends(tab) == ["Hens first, 62 tests, gold rosette", "Hens first, 30 tests"]
+}
+
+test "a puzzle's link can be copied again, from the puzzle and from the list" {
+  other = Challenge { ..hens_first(2), title: "Other" }
+  tab = open_tab(path(other))
+  tab.visit(path(hens_first(4)))
+  tab.click("Copy puzzle link")
+  expect copied_path(tab) == path(hens_first(4))
+  tab.click("Puzzles")
+  tab.click("Copy the link to Other")
+  expect copied_path(tab) == path(other)
+}
+
+data RefusingCopier {}
+
+RefusingCopier is Copier {
+  fn write(self, _text: Str) -> Copier.write { :ok(false) }
+}
+
+test "a link that the browser won't copy is shown" with Copier = RefusingCopier {} {
+  tab = open_tab(path(hens_first(4)))
+  tab.click("Copy puzzle link")
+  expect tab.value(css("dialog input")) == "https://page.test{path(hens_first(4))}"
+  tab.click("Done")
+  expect tab.count(css("dialog")) == 0
+}
+
+test "puzzles that arrive in two tabs are listed in both" {
+  (first, second) = (open_tab("/"), open_tab(path(hens_first(3))))
+  first.visit(path(hens_first(4)))
+  second.visit(path(hens_first(5)))
+  for tab in [first, second] {
+    expect from_friends(tab)
+      == ["Hens first, 62 tests", "Hens first, 30 tests", "Hens first, 15 tests"]
+  }
+}
+
+test "a puzzle that's damaged in storage spoils no other" {
+  tab = open_tab(path(hens_first(4)))
+  kept = tab.stored(:local, "from_friends") else panic("nothing was saved")
+  tab.store(:local, "from_friends", kept.replace("[", `["nonsense",`))
+  expect from_friends(tab) == ["Hens first, 30 tests"]
+}
