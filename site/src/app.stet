@@ -11,6 +11,7 @@ import ./puzzle_screen { PuzzleScreen }
 import ./rules/puzzles { Puzzle }
 import ./rules/readers { Reader }
 import ./saved
+import ./setter/setter_screen { SetterScreen }
 import ./speaker { BrowserSpeaker, Speaker }
 
 with Speaker = BrowserSpeaker {}, Copier = BrowserCopier {}
@@ -36,8 +37,11 @@ view Play(puzzle: Puzzle) at "/puzzles/{puzzle}" in Layout {
   <PuzzleScreen puzzle={:built_in(puzzle)}/>
 }
 
-// The puzzle is after the "#", so it's never sent to a server, which might refuse so long an address.
+// The puzzle is after the "#", so it's never sent to a server, which might refuse so long an
+// address.
 view PlaySent() at "/puzzles/sent" in Layout { <FriendScreen code={router.fragment()}/> }
+
+view SetPuzzle() at "/puzzles/new" in Layout { <SetterScreen/> }
 
 view Field(
   edit spell: Text = Curiosity.fibonacci.spell,

@@ -1,6 +1,7 @@
 .tally { color: var(--gold); font-variant-numeric: tabular-nums }
 
 .menu { width: min(46rem, 94vw); max-width: none }
+.set { margin-inline: auto 0.4rem }
 
 section { display: grid; gap: 0.4rem; margin: 0.9rem 0 0 }
 .story { --portrait-size: 2.4rem; display: flex; align-items: center; gap: 0.6rem }
@@ -18,7 +19,7 @@ ul {
 
 li { margin: 0 }
 
-a {
+li a {
   display: flex;
   align-items: center;
   gap: 0.5rem;
@@ -31,7 +32,7 @@ a {
   text-decoration: none;
 }
 
-a:hover { background: #ffe9a0 }
+li a:hover { background: #ffe9a0 }
 a b { font: 700 0.95rem var(--font-heading) }
 a span { flex: 1; font-size: 0.9rem }
 

@@ -24,6 +24,9 @@ pub view PuzzleMenu() {
     >
       <header>
         <h2>"Puzzles"</h2>
+        <a class="button gold set" href="/puzzles/new" on.click={@is_open = false}>
+          <Icon name={icons.pencil}/>"Set a puzzle"
+        </a>
         <button class="icon ghost" aria-label="Close" on.click={@is_open = false}>
           <Icon name={icons.x}/>
         </button>

@@ -16,7 +16,10 @@ pub fn hens_first(longest: Int) -> Challenge {
     title: "Hens first",
     request: "Put the hens on the left.",
     readers: [:wizard],
-    trials: starts.map(start => Trial { start, wanted: start.sorted_by(bird => bird == Animal.duck) }),
+    trials: starts.map(start => Trial {
+      start,
+      wanted: start.sorted_by(bird => bird == Animal.duck),
+    }),
     shown_count: 2,
     par: 1,
   }

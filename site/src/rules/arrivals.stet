@@ -1,4 +1,5 @@
-// The puzzles that have come from friends, latest first. They're saved in the browser, as their codes.
+// The puzzles that have come from friends, latest first. They're saved in the browser, as their
+// codes.
 import json { Json }
 import ./challenge_codes
 import ./challenges { Challenge }

@@ -1,0 +1,8 @@
+.brief > label { grid-template-columns: 4rem minmax(0, 1fr); align-items: start; gap: 0.4rem; margin: 0 }
+.caption { display: grid; line-height: 1.15 }
+.caption small { color: #75664f; font-size: 0.72rem; font-variant-numeric: tabular-nums; font-weight: 400 }
+.caption .over { color: var(--fail); font-weight: 700 }
+textarea { min-height: 3.4rem; padding-block: 0.3rem; line-height: 1.3 }
+
+.apprentices { --portrait-size: 1.3rem; display: flex; flex-wrap: wrap; align-items: center; gap: 0.2rem 0.7rem; font-size: 0.85rem }
+.apprentices label { display: flex; align-items: center; gap: 0.25rem; min-height: 1.8rem; margin: 0 }

@@ -1,0 +1,63 @@
+// The title and the request of a puzzle that's being set, and who will read it.
+import ../art/people { Portrait }
+import ../rules/challenges { max_request, max_title, readers_with }
+import ../rules/readers { Reader }
+import ../saved
+
+pub view Words() {
+  live draft = saved.draft
+
+  fn choose(reader: Reader, is_chosen: Bool) {
+    saved.change_draft(it => {
+      others = it.plan.readers.filter(other => other != reader)
+      it.plan.readers = readers_with(if is_chosen { others + [reader] } else { others })
+    })
+  }
+
+  // The fields have no maxlength, which would count an emoji as two, and cut a paste short unseen.
+  <section class="brief paper">
+    <h1>"Set a puzzle"</h1>
+    <label>
+      <Caption name="Title" text={@draft.title} most={max_title}/>
+      <input
+        aria-label="Title"
+        aria-invalid={@draft.title.char_count() > max_title}
+        dir="auto"
+        value={@draft.title}
+        on.input={saved.change_draft(it => it.title = copy value)}
+      />
+    </label>
+    <label>
+      <Caption name="Request" text={@draft.request} most={max_request}/>
+      <textarea
+        aria-label="Request"
+        aria-invalid={@draft.request.char_count() > max_request}
+        dir="auto"
+        value={@draft.request}
+        on.input={saved.change_draft(it => it.request = copy value)}
+      ></textarea>
+    </label>
+    <div class="apprentices" role="group" aria-label="Apprentices">
+      <span>"The wizard and"</span>
+      for reader in Reader.all if reader != :wizard {
+        <label data-tip="{reader.title} {reader.habit}">
+          <input
+            type="checkbox"
+            aria-label="{reader.title} reads too"
+            checked={@draft.plan.readers.has(reader)}
+            on.change={choose(reader, checked)}
+          />
+          <Portrait reader={reader}/>
+          {reader.title}
+        </label>
+      }
+    </div>
+  </section>
+}
+
+view Caption(name: Str, text: Str, most: Int) {
+  <span class="caption">
+    {name}
+    <small class.over={text.char_count() > most}>"{text.char_count()}/{most}"</small>
+  </span>
+}
