@@ -3,7 +3,9 @@ import icons { Icon }
 import ./art/creatures { Lineup }
 import ./art/people { Portrait }
 import ./examining { examiner }
-import ./rules/judge { Failure }
+import ./rules/animals { Row }
+import ./rules/charms { Spell }
+import ./rules/judge { Failure, Trial }
 import ./rules/readers { Reader }
 
 pub view TrialList(exam: examiner, on.choose: Size) {
@@ -28,31 +30,18 @@ pub view TrialList(exam: examiner, on.choose: Size) {
     <ul>
       for index in exam.listed {
         <li>
-          <button
-            class="plain trial"
+          <TrialButton
+            index={index}
+            shown_count={exam.shown_count}
+            start={exam.trials[index].start}
+            wanted={exam.trials[index].wanted}
             aria-pressed={index == exam.watched}
             on.click={on.choose(index)}
           >
-            <span class="label">
-              if index < exam.shown_count { {index + 1} } else { "Barn" }
-            </span>
-            <span class="rows">
-              <Lineup row={exam.trials[index].start}/>
-              <Icon name={icons.arrow_right}/>
-              <Lineup row={exam.trials[index].wanted}/>
-            </span>
             if exam.verdict != :uncast {
-              <span class="marks">
-                for voice in exam.voices {
-                  <Mark
-                    reader={voice}
-                    is_pass={judge.passes(exam.spell, voice, exam.trials[index])}
-                    is_named={exam.voices.size > 1}
-                  />
-                }
-              </span>
+              <Marks spell={exam.spell} voices={exam.voices} trial={exam.trials[index]}/>
             }
-          </button>
+          </TrialButton>
         </li>
       }
     </ul>
@@ -71,9 +60,47 @@ fn success_text(trial_count: Int, reader_count: Int) -> Text {
 }
 
 fn failure_text(failure: Failure, shown_count: Int) -> Text {
-  row = if failure.trial < shown_count { "row {failure.trial + 1}" } else { "a row from the barn" }
+  row = row_name(failure.trial, shown_count)
   if failure.reader == :wizard { return "Not yet. The spell goes wrong on {row}." }
   "Not yet. The spell goes wrong on {row} when {failure.reader.title} reads it."
+}
+
+pub fn row_name(trial: Size, shown_count: Int) -> Text {
+  if trial < shown_count { "row {trial + 1}" } else { "a row from the barn" }
+}
+
+// `wanted` is none if a setter's spell leaves no row that could be requested.
+pub view TrialButton(
+  index: Size,
+  shown_count: Int,
+  start: Row,
+  wanted: Row?,
+  children: view(),
+  ...button,
+) {
+  <button class="plain trial" ...>
+    <span class="label">
+      if index < shown_count { {index + 1} } else { "Barn" }
+    </span>
+    <span class="rows">
+      <Lineup row={start}/>
+      <Icon name={icons.arrow_right}/>
+      if wanted is some(row) {
+        <Lineup row={row}/>
+      } else {
+        <span class="failed">"doesn’t stop, or leaves too many"</span>
+      }
+    </span>
+    children()
+  </button>
+}
+
+pub view Marks(spell: Spell, voices: [Reader], trial: Trial) {
+  <span class="marks">
+    for voice in voices {
+      <Mark reader={voice} is_pass={judge.passes(spell, voice, trial)} is_named={voices.size > 1}/>
+    }
+  </span>
 }
 
 view Mark(reader: Reader, is_pass: Bool, is_named: Bool) {

@@ -5,13 +5,17 @@ import ../book/spellbook { Spellbook }
 import ../rules/animals { Animal }
 import ../rules/notation
 import ../rules/parade { Parade }
-import ../rules/readers { Reader }
+import ../rules/progress { count_charms }
+import ../rules/setting
 import ../saved
 import ../stage/playback { player }
 import ../stage/theater { Theater }
 import ../workshop { Workshop }
+import ./all_trials { AllTrials }
 import ./barn_form { BarnForm }
 import ./shown_rows { RowsOnShow }
+import ./trying_out { tryout }
+import ./verdict { Verdict }
 import ./words { Words }
 
 pub view SetterScreen() {
@@ -19,8 +23,17 @@ pub view SetterScreen() {
   live kept = Work { spell: notation.parse(saved.draft.spell) else [] }
   live book =
     editor(@kept, on.change: saved.change_draft(it => it.spell = notation.write(value.spell)))
-  live parade = Parade(@book.spell, @plan.shown[0])
+  live trying = tryout(@plan, @book.spell)
+  live start = @trying.starts[@trying.watched]
+  live parade = Parade(@trying.reader.read_aloud(@book.spell), @start)
   live show = player(@parade, on.read: scrolling.show_reading(@book.draft, value))
+
+  // A blank book would request the row as it stands, and be cheered for it.
+  live wanted = if count_charms(@book.spell) > 0 {
+    setting.requested(@book.spell, @start)
+  } else {
+    none
+  }
 
   task rewind {
     restart on @book.spell, @plan
@@ -29,8 +42,14 @@ pub view SetterScreen() {
   }
 
   fn cast() {
+    @trying.judge_spell()
+    replay()
+  }
+
+  fn replay() {
     @show.seek(0)
     @show.play()
+    Window.scroll_into_view("verdict")
     Window.scroll_into_view("theater")
   }
 
@@ -41,7 +60,7 @@ pub view SetterScreen() {
       <Spellbook
         editor={@book}
         kinds={Animal.all}
-        reader={:wizard}
+        reader={@trying.reader}
         due={@parade.moves.get(@show.step)?.charm}
         on.cast={cast()}
       >
@@ -59,11 +78,22 @@ pub view SetterScreen() {
       <Theater
         parade={@parade}
         written={@book.spell}
-        wanted={none}
+        wanted={@wanted}
         player={@show}
-        voices={[Reader.wizard]}
-        reader={:wizard}
-        on.choose={@show.seek(0)}
+        voices={@trying.voices}
+        reader={@trying.reader}
+        on.choose={
+          @trying.watch(@trying.watched, value)
+          @show.seek(0)
+        }
+      />
+      <Verdict tryout={@trying}/>
+      <AllTrials
+        tryout={@trying}
+        on.choose={
+          @trying.watch(value, @trying.reader)
+          replay()
+        }
       />
     </div>
   </Workshop>

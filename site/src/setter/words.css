@@ -1,5 +1,6 @@
-.brief > label { grid-template-columns: 4rem minmax(0, 1fr); align-items: start; gap: 0.4rem; margin: 0 }
-.caption { display: grid; line-height: 1.15 }
+.brief > label { display: flex; align-items: flex-start; gap: 0.4rem; margin: 0 }
+.brief > label > :is(input, textarea) { flex: 1; min-width: 0 }
+.caption { display: grid; flex: 0 0 4rem; line-height: 1.15 }
 .caption small { color: #75664f; font-size: 0.72rem; font-variant-numeric: tabular-nums; font-weight: 400 }
 .caption .over { color: var(--fail); font-weight: 700 }
 textarea { min-height: 3.4rem; padding-block: 0.3rem; line-height: 1.3 }
