@@ -38,6 +38,6 @@ a span { flex: 1; font-size: 0.9rem }
 
 .friends ul { grid-template-columns: repeat(auto-fill, minmax(min(18rem, 100%), 1fr)) }
 .friends li { display: flex; align-items: center }
-.friends a { flex: 1; height: auto; min-height: 2.4rem }
+.friends a { flex: 1; height: auto; min-height: 2.4rem; padding-block: 0.2rem }
 .friends a span { overflow-wrap: anywhere; line-height: 1.2; white-space: pre-wrap }
 .friends small { flex: none; color: #75664f; font-size: 0.75rem }

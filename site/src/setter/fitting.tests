@@ -1,0 +1,69 @@
+// The largest puzzle is set and played, on a laptop and on a phone.
+import test_tabs { BoundingBox, BrowserTab, css, open_blank_tab, open_tab }
+import ../friends/samples { copied_path }
+import ../helpers { SilentSpeaker, status, write }
+import ../speaker { Speaker }
+import ./filling { add_barn, hens_first_draft, show_rows }
+
+with test_tabs, Speaker = SilentSpeaker {}
+
+// Whoever reads it, it turns each pig into three moose, and takes 31 steps over it.
+const spell = "p-ddd.d-cccc.c-h.h-r.rrrr-m"
+
+fn is_in_window(tab: BrowserTab, selector: Str, size: (Int, Int)) -> Bool {
+  tab.bounding_boxes(css(selector)).all(box => is_inside(box, size))
+}
+
+fn is_inside(box: BoundingBox, size: (Int, Int)) -> Bool {
+  box.x > -1.0
+    and box.y > -1.0
+    and box.x + box.width < F64(size.0) + 1.0
+    and box.y + box.height < F64(size.1) + 1.0
+}
+
+test "the largest puzzle can be set and played, with each verdict in sight" {
+  set_time_limit(180s)
+  size = each((1366, 650), (340, 700))
+  tab = open_blank_tab()
+  tab.resize(size.0, size.1)
+  tab.visit("/puzzles/new")
+  tab.type("Title", "W".repeat(40))
+  tab.type("Request", "W".repeat(200))
+  for name in ["Pip", "Marigold", "Bram"] { tab.click("{name} reads too") }
+  show_rows(tab, "{"pg".repeat(6)} {"gp".repeat(6)} {"g".repeat(12)} p")
+  add_barn(tab, "pp", "gp", 6)
+  write(tab, spell)
+  tab.click("Cast the spell")
+  expect is_in_window(tab, "#theater, #verdict", size)
+  expect not tab.overflows_horizontally(css("html, .brief, .plan, #all-trials"))
+  tab.click("Copy puzzle link")
+
+  tab.visit(copied_path(tab))
+  write(tab, spell)
+  tab.click("Cast the spell")
+  expect status(tab) == "All 131 rows came out right, whoever read the spell."
+  expect not tab.overflows_horizontally(css("html, .brief"))
+  expect is_in_window(tab, "#theater", size)
+  if size.0 == 1366 {
+    expect is_in_window(tab, "#verdict", size)
+    pages = tab.bounding_box(css(".pages"))
+    expect pages.height >= 5.0 * tab.bounding_box(css("#charm-0")).height
+    expect is_in_window(tab, ".pages, .par", size)
+  }
+
+  tab.click("Puzzles")
+  expect not tab.overflows_horizontally(css("dialog"))
+}
+
+test "on a laptop, the setter's words and apprentices are all in sight" {
+  set_time_limit(120s)
+  tab = open_tab("/puzzles/new")
+  tab.resize(1366, 650)
+  (brief, last) = (tab.bounding_box(css(".brief")), tab.bounding_box(css(".apprentices")))
+  expect last.y + last.height <= brief.y + brief.height
+}
+
+test "random clicks and keys never break the setter's screen" {
+  set_time_limit(120s)
+  hens_first_draft().run_random_steps(80)
+}
