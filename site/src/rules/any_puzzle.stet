@@ -1,6 +1,6 @@
 // What's needed to play a puzzle, whether it's one of the sixteen or came from a friend.
 import ./animals { Animal, Row }
-import ./challenge_codes
+import ./challenge_names
 import ./challenges { Challenge }
 import ./judge { Trial }
 import ./puzzles { Puzzle }
@@ -9,12 +9,11 @@ import ./trials
 
 pub type AnyPuzzle = built_in(Puzzle) | from_friend(Challenge)
 
-// Spells and wins are saved under this. A friend's has the whole puzzle in it, and not a hash, so
-// that no other puzzle can have the same.
+// Spells and wins are saved under this.
 pub fn AnyPuzzle.name(self) -> Text {
   match self {
     :built_in(puzzle) => puzzle.name
-    :from_friend(challenge) => challenge_codes.write(challenge)
+    :from_friend(challenge) => challenge_names.name(challenge)
   }
 }
 
@@ -68,4 +67,21 @@ pub fn AnyPuzzle.tray(self) -> Row {
 
 pub fn AnyPuzzle.starter(self) -> Text {
   if self is :built_in(puzzle) { puzzle.starter } else { "" }
+}
+
+// So a spell or a win that's saved for one puzzle is never taken for another's.
+pub proof fn name_is_unique(puzzle: AnyPuzzle) {
+  claim every other: AnyPuzzle { other == puzzle or other.name() != puzzle.name() }
+
+  prove every other: AnyPuzzle { other == puzzle or other.name() != puzzle.name() } by {
+    names_differ(other, puzzle)
+  }
+}
+
+proof fn names_differ(one: AnyPuzzle, other: AnyPuzzle) {
+  claim (one.name() == other.name()) == (one == other)
+
+  if one is :from_friend(first) and other is :from_friend(second) {
+    challenge_names.names_differ(first, second)
+  }
 }

@@ -1,6 +1,6 @@
 // Each puzzle's best winning spell. They're saved in the browser, under the puzzles' names.
 import json { Json }
-import ./any_puzzle { AnyPuzzle }
+import ./any_puzzle { AnyPuzzle, name_is_unique }
 import ./charms { Spell }
 import ./notation
 import ./progress { count_charms }
@@ -45,5 +45,6 @@ pub fn BestSpells.record_win(edit self, win: Win) {
   if @spell(win.puzzle) is some(best) and count_charms(best) < count_charms(win.spell) { return }
 
   proof notation.reads_back(win.spell)
+  proof name_is_unique(win.puzzle)
   @spells[win.puzzle.name()] = notation.write(win.spell)
 }

@@ -3,23 +3,21 @@ import codec
 import crc
 import json { Json }
 import ./challenges { Challenge }
-import ./charms { Charm }
 import ./judge { Trial }
 import ./notation
 import ./readers { Reader }
 
-// To keep a link short, its tests are written as charms are, with the requested row after the dash.
+// To keep a link short, `tests` is in the letters of notation.stet.
 data Packed { title: Text, request: Text, readers: List<Reader>, tests: Text, shown: Int, par: Int }
 
 Packed is Json { is_saved = true }
 
 pub fn write(challenge: Challenge) -> Text {
-  pairs = challenge.trials.map(trial => Charm { find: trial.start, make: trial.wanted })
   seal(json.encode(Packed {
     title: challenge.title,
     request: challenge.request,
     readers: challenge.readers,
-    tests: notation.write(pairs),
+    tests: notation.write(challenge.pairs()),
     shown: challenge.shown_count,
     par: challenge.par,
   }))
@@ -27,6 +25,8 @@ pub fn write(challenge: Challenge) -> Text {
 
 // Returns none for a code that's cut short, changed, unreadable or past the limits.
 pub fn open(code: Str) -> Challenge? {
+  claim if result is some(opened) { opened.is_within_limits() }
+
   challenge = try parse(code)
   if challenge.is_within_limits() { challenge } else { none }
 }
@@ -56,14 +56,17 @@ fn unseal(code: Str) -> Text? {
   "{try bytes.utf8()}"
 }
 
-// A friend gets exactly the puzzle that was written, so no two puzzles share a code.
-pub proof fn reads_back(challenge: Challenge) {
+proof fn reads_back(challenge: Challenge) {
   claim parse(write(challenge)) == challenge
 
-  proof notation.reads_back(challenge.trials.map(trial => Charm {
-    find: trial.start,
-    make: trial.wanted,
-  }))
+  proof notation.reads_back(challenge.pairs())
+}
+
+// A friend gets exactly the puzzle that was written.
+pub proof fn opens_as_written(challenge: Challenge) {
+  claim open(write(challenge)) == if challenge.is_within_limits() { some(challenge) } else { none }
+
+  proof reads_back(challenge)
 }
 
 pub proof fn cut_short_is_broken(challenge: Challenge, cut: Str) {

@@ -7,8 +7,8 @@ test "a challenge at the limits opens as it was written, and one past them doesn
 
 test "any challenge reads back" (sent: Challenge) { expect parse(write(sent)) == sent }
 
-// This was made by another program. Links that have been sent hold such codes, and so do the names
-// that wins are saved under, so neither the reading nor the writing may change.
+// This was made by another program. Links that have been sent hold such codes, and so does the list
+// of puzzles from friends, so neither the reading nor the writing may change.
 const first_version_code = "eyJ0aXRsZSI6IjxiPlwiw4lcIlxcIPCfpoZcbiIsInJlcXVlc3QiOiJHby4iLCJyZWFkZXJzIjpbIndpemFyZCIsImJyYW0iXSwidGVzdHMiOiJnZC1oLmctIiwic2hvd24iOjIsInBhciI6M30.2307145764"
 
 test "a code is as the first version wrote it" {

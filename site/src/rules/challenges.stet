@@ -2,6 +2,7 @@
 import unicode
 import ./animals { Row }
 import ./barns { is_barn }
+import ./charms { Charm, Spell }
 import ./judge { Trial }
 import ./readers { Reader }
 
@@ -12,6 +13,10 @@ pub const max_row = 12
 pub const max_wanted = 24
 pub const max_trials = 150
 const max_par = 12
+
+// The other claims name these, so this holds them to the numbers in the rules.
+claim max_title == 40 and max_request == 200 and max_shown == 4 and max_row == 12
+claim max_wanted == 24 and max_trials == 150 and max_par == 12
 
 // The first `shown_count` trials are on show. Two challenges are the same puzzle exactly when
 // they're equal, so nothing else belongs here, not even how the barn was described.
@@ -32,6 +37,10 @@ fn has_words(text: Str) -> Bool { not unicode.trim(text).is_empty() }
 
 // The wizard and these apprentices, once each and always in the same order.
 pub fn readers_with(apprentices: [Reader]) -> List<Reader> {
+  claim every reader: Reader {
+    result.has(reader) == (reader == :wizard or apprentices.has(reader))
+  }
+
   Reader.all.filter(reader => reader == :wizard or apprentices.has(reader))
 }
 
@@ -50,4 +59,12 @@ pub fn Challenge.is_within_limits(self) -> Bool {
 fn are_rows_allowed(starts: [Row], shown_count: Size) -> Bool {
   shown = starts[..shown_count]
   Set.of(shown).size == shown_count and is_barn(starts[shown_count..], shown)
+}
+
+// The tests, to be written as charms are, with the requested row after the dash.
+pub fn Challenge.pairs(self) -> Spell {
+  claim result.size == @trials.size
+  claim every i, trial in @trials { result[i] == Charm { find: trial.start, make: trial.wanted } }
+
+  @trials.map(trial => Charm { find: trial.start, make: trial.wanted })
 }

@@ -1,6 +1,6 @@
 // What a player has written and won. It's saved in the browser, under the puzzles' names.
 import json { Json }
-import ./any_puzzle { AnyPuzzle }
+import ./any_puzzle { AnyPuzzle, name_is_unique }
 import ./charms { Charm, Spell }
 import ./notation
 import ./puzzles { Puzzle }
@@ -39,6 +39,7 @@ pub fn Progress.keep_spell(edit self, puzzle: AnyPuzzle, spell: [Charm]) {
   }
 
   proof notation.reads_back(spell)
+  proof name_is_unique(puzzle)
   @spells[puzzle.name()] = notation.write(spell)
 }
 
@@ -51,6 +52,7 @@ pub fn Progress.record_win(edit self, win: Win) {
   claim every other: AnyPuzzle { other == win.puzzle or @best(other) == old @best(other) }
   claim @spells == old @spells
 
+  proof name_is_unique(win.puzzle)
   charm_count = count_charms(win.spell)
   @fewest_charms[win.puzzle.name()] = min(charm_count, @best(win.puzzle) else charm_count)
 }

@@ -4,10 +4,11 @@ import ./animals { Animal, Row }
 import ./barns { Barn }
 import ./challenges { Challenge, is_request, is_title, max_row, max_shown, max_trials, max_wanted }
 import ./charms { Charm, Spell }
-import ./judge { Failure, Trial, first_failure }
+import ./judge { Failure, Trial, first_failure, passes }
 import ./parade { Parade }
 import ./progress { count_charms }
 import ./readers { Reader }
+import ./wins { solves }
 
 // While they're being written, a row may be empty, or the same as another.
 pub type ShownRows = List<Row>
@@ -60,6 +61,10 @@ pub fn Plan.fault(self) -> Refusal? {
 
 // The row that the wizard leaves, or none if he doesn't stop, or leaves too many.
 pub fn requested(spell: [Charm], start: [Animal]) -> Row? {
+  claim every wanted: Row {
+    (result == wanted) == (wanted.size <= 24 and passes(spell, :wizard, Trial { start, wanted }))
+  }
+
   parade = Parade(Reader.wizard.read_aloud(spell), start)
   left = parade.last_row()
   if left.size <= max_wanted and judge.is_success(parade, left) { left } else { none }
@@ -67,10 +72,47 @@ pub fn requested(spell: [Charm], start: [Animal]) -> Row? {
 
 // Only this file can make one, and the setter's screen takes one to offer a link.
 pub type Earned { spell: Spell, readers: List<Reader>, trials: List<Trial>, shown_count: Int }
+  claim every trial in @trials {
+    every reader in @readers { passes(@spell, reader, trial) }
+  }
 
 pub type Outcome = earned(Earned) | refused(Refusal)
 
+// The spell, the readers and the rows are the setter's, and each test requests what the wizard
+// leaves.
+spec fn is_as_set(earned: Earned, spell: [Charm], plan: Plan) -> Bool {
+  earned.spell == spell
+    and earned.readers == plan.voices()
+    and earned.shown_count == plan.shown.size
+    and earned.trials.size == plan.starts().size
+    and (every i, trial in earned.trials {
+      trial.start == plan.starts()[i] and requested(spell, trial.start) == trial.wanted
+    })
+}
+
+spec fn is_true(why: Refusal, spell: [Charm], plan: Plan) -> Bool {
+  match why {
+    :empty_row(at) => at < plan.shown.size and plan.shown[at].is_empty()
+    :repeated_row(at) => at < plan.shown.size and plan.shown[..at].has(plan.shown[at])
+    :too_many_tests => plan.test_count() > 150
+    :no_request(at) => plan.starts().get(at) is some(start) and requested(spell, start) is none
+    :changes_nothing => every start in plan.starts() { requested(spell, start) == start }
+    :misread(failure) => plan.voices().has(failure.reader)
+      and plan.starts().get(failure.trial) is some(start)
+      and requested(spell, start) is some(wanted)
+      and not passes(spell, failure.reader, Trial { start, wanted })
+  }
+}
+
 pub fn cast(spell: [Charm], plan: Plan) -> Outcome {
+  claim if result is :earned(earned) {
+    is_as_set(earned, spell, plan)
+      and plan.test_count() <= 150
+      and (any trial in earned.trials { trial.wanted != trial.start })
+  }
+
+  claim if result is :refused(why) { is_true(why, spell, plan) }
+
   if plan.fault() is some(fault) { return :refused(fault) }
 
   var trials = List<Trial>()
@@ -87,6 +129,22 @@ pub fn cast(spell: [Charm], plan: Plan) -> Outcome {
 
 // The words come last, since they can be changed after the cast. Returns none if they won't do.
 pub fn Earned.challenge(self, title: Str, request: Str) -> Challenge? {
+  claim (result is not none) == (is_title(title) and is_request(request))
+  claim if result is some(sent) {
+    sent.title == title
+      and sent.request == request
+      and sent.readers == @readers
+      and sent.trials == @trials
+      and sent.shown_count == @shown_count
+  }
+
+  // A friend is never sent a link that won't open, or a puzzle that can't be won in its par.
+  claim if result is some(sent) {
+    sent.is_within_limits()
+      and solves(@spell, :from_friend(sent))
+      and count_charms(@spell) == sent.par
+  }
+
   if not is_title(title) or not is_request(request) { return none }
 
   challenge = Challenge {
