@@ -4,7 +4,7 @@ import ../rules/challenges { Challenge, challenge, past_the_limits }
 import ../rules/puzzles { Puzzle }
 import ../rules/readers { Reader }
 import ../speaker { Speaker }
-import ./samples { hens_first, path }
+import ./samples { from_friends, hens_first, path }
 
 with test_tabs, Speaker = SilentSpeaker {}
 
@@ -46,6 +46,7 @@ test "a friend's puzzle has a barn, rosettes and a best spell, and isn't one of 
   tab.reload()
   expect book(tab) == ["nobody → nobody"] and tab.texts(css("#best-size")) == ["1 charm"]
   expect tab.texts(css(".tally")) == ["0/16"]
+  expect from_friends(tab) == ["Hens first, 30 tests, gold rosette"]
 }
 
 test "one row with no barn is spoken of as one, and the setter's par can be beaten" {

@@ -38,6 +38,8 @@ pub fn Plan.test_count(self) -> Int {
 
 // The row that each test starts from. A barn that's too large isn't built.
 pub fn Plan.starts(self) -> List<Row> {
+  claim result.size >= @shown.size and result[..@shown.size] == @shown
+
   if @has_barn and @test_count() <= max_trials { @shown + @barn.rows(@shown) } else { @shown }
 }
 
