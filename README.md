@@ -2,7 +2,8 @@
 
 A puzzle game. You write find-and-replace charms for a row of farm animals, and then hear them
 misread by an apprentice who always confuses the same two words. There are sixteen puzzles, and an
-open field where any spell can be cast on any row and shared as a link.
+open field where any spell can be cast on any row and shared as a link. You can also set a puzzle of
+your own, and send it to a friend.
 
 It's a web page of HTML and SVG, written in Stet. Stet's pages are experimental, and this one has
 only been tried in Chromium.
@@ -26,8 +27,10 @@ Puzzles can be played in any order. Your spells and rosettes are saved in the br
 field's spell and starting row are kept only in its address, and Undo covers both. If part of a
 link can't be read, or is too large, the field says so.
 
-Saving has two limits. If the browser is killed, the last few seconds of play can be lost, and at
-worst a minute. If two tabs save within a few milliseconds, one of the two changes can be lost.
+Saving has three limits. If the browser is killed, the last few seconds of play can be lost, and at
+worst a minute. If two tabs save within a few milliseconds, one of the two changes can be lost. And a
+browser has room for about 200 of the largest puzzles from friends, or over a thousand small ones. They
+can't be removed one by one.
 
 ## The rules
 
@@ -64,7 +67,7 @@ Decided here:
   a cast, and at each step that's played or wound to, the charm that's being read is in sight with at
   least four others, or with all of a shorter spell. That never moves the cursor or the focus.
 - At 1366×650, a cast leaves its whole verdict in sight, with the stage and five charms.
-- The badge for a misread animal never covers another animal, or its own one's head.
+- The badge for a misread animal never covers another animal, or its own one's face.
 - There, moving the cursor or making an edit brings the cursor's side into sight, except that removing
   a charm leaves the book where it is. An edit stops the parade. Moving the cursor doesn't, so the book
   goes back to the parade at its next step.
@@ -136,13 +139,14 @@ Decided here:
   cast again to earn its link.
 
 **A link that's made by hand may be unwinnable,** since it has no spell to check. Its checksum catches
-accidents, and not forgery. Anyone who decodes a link can read its barn and the requested rows.
+accidents, and not forgery. Anyone who decodes a link can read its barn and the requested rows. A link
+grows with its tests, from about 500 characters for 30 short ones to about 6,000.
 
 ## What's proved
 
-These hold for every spell and every row. The claims are in site/src/rules, site/src/book/draft.stet
-and site/src/stage/speech.stet. They're about the rules' functions, and not the views and handlers
-that call them, and they say nothing of a call that panics.
+These hold for every spell and every row, and for friends' puzzles as well as the sixteen. The claims are in
+site/src/rules, site/src/book/draft.stet and site/src/stage/speech.stet. They're about the rules'
+functions, and not the views and handlers that call them, and they say nothing of a call that panics.
 
 - Every step in a parade's record uses the first charm that applies, at its leftmost match, and
   leaves the animals on either side as they were.
@@ -158,12 +162,23 @@ that call them, and they say nothing of a call that panics.
 - A reader's closing remark is a happy one exactly when the parade has stopped on the requested row.
 - Only recording such a win changes a player's rosettes, and only for the puzzle that was won. No
   win is lost or made worse. A rosette is gold exactly when the shortest winning spell has no more
-  finished charms than the wizard's. Keeping all this in the browser is only tested.
+  finished charms than the puzzle's par. Keeping all this in the browser is only tested.
 - Recording a win makes it the puzzle's best spell, charm for charm, unless the one that's kept has
   fewer finished charms, and then that stays. The other puzzles' are left alone. None is ever lost or
   swapped for a longer one. That a best spell wins its puzzle is checked each time that it's read.
 - A spell that's written out for a link, or kept for a puzzle, reads back the same. Keeping one leaves
   the other puzzles' spells alone.
+- A setter's cast earns a link only if the wizard stops on every test with at most 24 animals, changes at
+  least one, and every chosen apprentice passes them all. If it's refused, the reason is true, and so is
+  the row that's blamed. Which rows a barn has, and their count, is only tested.
+- The puzzle that's earned has the setter's words, readers and rows, and requests what the wizard leaves.
+  The setter's spell wins it, and has exactly its par in finished charms. That it's within a link's
+  limits is checked each time that a link is offered.
+- The code in a link opens as exactly the puzzle that was written, if that's within the limits, and
+  otherwise not at all. One that's cut short never opens. The check of the limits is only tested.
+- Two puzzles are saved under the same name only if their words, readers, tests, rows on show and par
+  are the same, and a friend's never has the name of one of the sixteen.
+- A puzzle that arrives goes first in the saved list, unless it's there already. The rest keep their order.
 - The spellbook accepts a spell exactly when it has at most 12 charms and 4 animals on a side, and
   holds it unchanged. An empty spell becomes one blank charm. No edit takes it past those limits.
 - Writing or erasing an animal changes only the side at the cursor. Adding, removing or moving a
@@ -192,21 +207,32 @@ The compiler also checks that only saved.stet and sound.stet use the browser's s
   stage stays still at those sizes and at 390×800.
 - That Undo and Redo go through just the spells and rows that have been on screen.
 - That a copied link opens what was on screen, and that one that can't be read gets a warning.
-- That the ending is shown once every puzzle is solved, in any order.
+- That the ending is shown once all sixteen are solved, in any order, and never for a friend's puzzle.
+- That a set barn has the rows that its choices give, and the count that's shown. Small ones are compared
+  with a second version of the rule.
+- That the setter's screen keeps its draft, and offers a link only for what was cast, with the words
+  that are on screen.
+- That a link is refused if it has a character changed, lost or added, or is just past any one limit,
+  and that a broken link saves nothing.
+- The list under From friends, and that links and saved names keep the form that they first had.
+- That par and the verdict are in sight at 1366×650, that no badge covers a neighbor, and that the largest
+  puzzle can be set and played at that size and at 340×700.
 - Which words are spoken, and that each step makes a noise. Nobody has listened to either.
 
 ## The code
 
 | In site/src | |
 |-|-|
-| rules/ | Charms, parades, readers, the judge, the puzzles, wins, progress and best spells, with no vars or views |
+| rules/ | Charms, parades, readers, the judge, the puzzles, wins, progress, best spells, and setting a puzzle (a "challenge"), with no vars or views |
 | book/ | The spellbook, the draft that it edits, its scrolling, and Undo |
 | stage/ | The parade, its playback and its chart |
 | field/ | The open field, and its links |
+| setter/ | The screen where a puzzle is set |
+| friends/ | Opening and copying a puzzle's link |
 | art/ | The drawings |
 | the top | The screens, saving, sound and the page tests |
 
 The page uses Stet's look, icons, sortable list, undo, dialogs, tabs, toasts, tooltips and shortcuts.
-It leaves extra/data_table, since the tests are four or five buttons with pictures on them, and
-there's nothing to sort or filter. It leaves extra/panes, since the request and the book share their
-room by a rule, and there's no divider to drag.
+It leaves extra/data_table, since the tests are buttons with pictures on them, in a fixed order, and
+there's nothing to sort or filter. The setter's long list of them is a loop with `row_height`. It leaves
+extra/panes, since the request and the book share their room by a rule, and there's no divider to drag.
