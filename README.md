@@ -21,7 +21,7 @@ Choose a side of a charm, and pick animals from the tray or type their first let
 into order, and press **Cast the spell**. If a test fails, it's played on the stage. The chart under
 the stage has a column for every step, and dragging along it rewinds the parade.
 
-A spell that passes wins a rosette, which is gold if it has no more charms than the wizard's own.
+A spell that passes wins a rosette, which is gold if it has no more charms than the puzzle's par.
 **My best spell** brings back your shortest win, so it's safe to clear the book and try for better.
 Puzzles can be played in any order. Your spells and rosettes are saved in the browser. The open
 field's spell and starting row are kept only in its address, and Undo covers both. If part of a
@@ -103,30 +103,40 @@ depends on where an animal stands, the request says so.
 - One to four different rows to show, of 1 to 12 animals.
 - Perhaps a barn, which has a beginning of up to two animals, the kinds that may follow, and how many
   may, up to 10. It holds every such row that isn't empty or on show, shortest first.
+- A par. It starts at "Same as my spell", which is your count of finished charms, or you can choose a
+  number up to 12.
 
-There can be 150 tests in all. Each requests the row that your spell leaves when the wizard reads it,
-and par is your count of finished charms. The draft is saved in the browser.
+There can be 150 tests in all. Each requests the row that your spell leaves when the wizard reads it.
+The draft is saved in the browser, with its choice of par, which Undo and Clear leave alone.
 
 A cast earns **Copy puzzle link** if the wizard stops on every test, leaves at most 24 animals on each
 and changes at least one, and every chosen apprentice passes them all. Otherwise it says why, and puts
 any row that's to blame on stage. The link is offered only while the spell, rows, barn and apprentices
-are as they were cast, and it carries the words that are on screen. It holds the whole puzzle, and
-nothing of the spell but its par. Setting a puzzle wins no rosette.
+are as they were cast, and it carries the words and the par that are on screen. It holds the whole
+puzzle and none of the spell, and doesn't tell whether its par was chosen or counted. Setting a puzzle
+wins no rosette.
 
 The link opens a puzzle that plays like the sixteen, with a blank book, all seven animals and no hint.
-It's then listed under **From friends**, latest arrival first, and its link can be copied again. These
-puzzles don't count toward the sixteen or their ending. Two links are the same puzzle exactly when their
-words, readers, tests, rows on show and par are the same. A link that's cut short, unreadable or past
-the limits opens no puzzle, saves nothing, and says so.
+Its banner speaks of the setter's par, and never of their spell. It's then listed under **From friends**
+with its par, latest arrival first, and its link can be copied again. These puzzles don't count toward
+the sixteen or their ending. Two links are the same puzzle exactly when their words, readers, tests,
+rows on show and par are the same. A link that's cut short, unreadable or past the limits opens no
+puzzle, saves nothing, and says so.
 
 These must always hold:
 
 - Any puzzle link that the game gives can be won in its par, whoever of its readers reads.
 - A friend gets exactly the puzzle that was set, or is told that the link is broken.
 - A win counts only for the very puzzle that was won, and no rosette or best spell is lost or made worse.
+- A link carries the par that's on screen when it's copied.
+- A friend's rosette is gold exactly when their shortest win has no more finished charms than that par.
+- A link that has been sent goes on opening the same puzzle.
 
 Decided here:
 
+- **A chosen par that's below your count of finished charms gets no link,** since nothing shows that
+  the puzzle can be won in it. The screen says so, and leaves the choice as it is. Raising the par brings
+  the link back without another cast. The choices start at 1, since no puzzle can be won in 0.
 - A character is a Unicode code point, so 🦆 is one, and a flag is two. Words are sent exactly as they
   were typed, but a title or a request that's all spaces counts as empty.
 - The rows on show are numbered, so the same rows in another order make another puzzle. Two barns that
