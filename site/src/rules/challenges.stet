@@ -12,7 +12,7 @@ pub const max_shown = 4
 pub const max_row = 12
 pub const max_wanted = 24
 pub const max_trials = 150
-const max_par = 12
+pub const max_par = 12
 
 // The other claims name these, so this holds them to the numbers in the rules.
 claim max_title == 40 and max_request == 200 and max_shown == 4 and max_row == 12

@@ -2,7 +2,9 @@
 import json { Json }
 import ./animals { Animal, Row }
 import ./barns { Barn }
-import ./challenges { Challenge, is_request, is_title, max_row, max_shown, max_trials, max_wanted }
+import ./challenges {
+  Challenge, is_request, is_title, max_par, max_row, max_shown, max_trials, max_wanted,
+}
 import ./charms { Charm, Spell }
 import ./judge { Failure, Trial, first_failure, passes }
 import ./parade { Parade }
@@ -22,12 +24,20 @@ pub data Plan is Json {
   barn: Barn = Barn { following: 3 },
 }
 
+pub type Par = Int where 1 <= it <= max_par
+
 // The setter's draft, as it's saved. The spell is in the letters of notation.stet.
 pub data Setting is Json {
   title: Text = "",
   request: Text = "",
   spell: Text = "",
   plan: Plan = Plan {},
+  chosen_par: Par? = none,
+}
+
+// With no par chosen, it's the same as the spell.
+pub fn par_for(spell: [Charm], chosen: Par?) -> Int {
+  if chosen is some(par) { par } else { count_charms(spell) }
 }
 
 pub fn Plan.voices(self) -> List<Reader> { challenges.readers_with(@readers) }
@@ -129,25 +139,33 @@ pub fn cast(spell: [Charm], plan: Plan) -> Outcome {
   :earned(Earned { spell, readers, trials, shown_count: plan.shown.size })
 }
 
-// The words come last, since they can be changed after the cast. Returns none if they won't do.
-pub fn Earned.challenge(self, title: Str, request: Str) -> Challenge? {
-  claim (result is not none) == (is_title(title) and is_request(request))
+// The words and the par come last, since they can be changed after the cast. Returns none if they
+// won't do. A par below the spell's count won't, since nothing shows that it can be met.
+pub fn Earned.challenge(self, title: Str, request: Str, chosen_par: Par?) -> Challenge? {
+  spec is_par_too_low = chosen_par is some(chosen) and chosen < count_charms(@spell)
+  claim (result is not none) == (is_title(title) and is_request(request) and not is_par_too_low)
   claim if result is some(sent) {
     sent.title == title
       and sent.request == request
       and sent.readers == @readers
       and sent.trials == @trials
       and sent.shown_count == @shown_count
+      and (if chosen_par is some(chosen) {
+        sent.par == chosen
+      } else {
+        sent.par == count_charms(@spell)
+      })
   }
 
   // A friend is never sent a link that won't open, or a puzzle that can't be won in its par.
   claim if result is some(sent) {
     sent.is_within_limits()
       and solves(@spell, :from_friend(sent))
-      and count_charms(@spell) == sent.par
+      and count_charms(@spell) <= sent.par
   }
 
-  if not is_title(title) or not is_request(request) { return none }
+  par = par_for(@spell, chosen_par)
+  if not is_title(title) or not is_request(request) or par < count_charms(@spell) { return none }
 
   challenge = Challenge {
     title,
@@ -155,7 +173,7 @@ pub fn Earned.challenge(self, title: Str, request: Str) -> Challenge? {
     readers: @readers,
     trials: @trials,
     shown_count: @shown_count,
-    par: count_charms(@spell),
+    par,
   }
 
   if not challenge.is_within_limits() { panic("a cast earned a link that wouldn't open") }

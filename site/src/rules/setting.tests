@@ -20,7 +20,7 @@ fn Plan.with_barn(self, beginning: Str, kinds: Str, following: Following) -> Pla
 
 fn sent(text: Str, plan: Plan) -> Challenge {
   :earned(earned) = cast(spell(text), plan) else panic("the cast should earn a link")
-  earned.challenge("A title", "A request.") else panic("the words should do")
+  earned.challenge("A title", "A request.", none) else panic("the words should do")
 }
 
 fn requests(challenge: Challenge) -> List<Text> {
@@ -72,8 +72,17 @@ test "over 150 tests are refused, and a huge barn isn't built" {
 
 test "the words have to be there, and within their limits" {
   :earned(earned) = cast(spell("d-"), showing("d")) else panic("the cast should earn a link")
-  expect earned.challenge(each(Text(""), " ", "a".repeat(41)), "Go.") is none
-  expect earned.challenge("Go", each(Text(""), "\n", "a".repeat(201))) is none
+  expect earned.challenge(each(Text(""), " ", "a".repeat(41)), "Go.", none) is none
+  expect earned.challenge("Go", each(Text(""), "\n", "a".repeat(201)), none) is none
+}
+
+test "a chosen par changes nothing else, and can't be below the count of finished charms" {
+  (text, plan) = ("gh-dg.-.gd-hg.g-", showing("gddh g"))
+  :earned(earned) = cast(spell(text), plan) else panic("the cast should earn a link")
+  par = each(3..=12)
+  expect earned.challenge("A title", "A request.", par) == Challenge { ..sent(text, plan), par }
+  expect earned.challenge("A title", "A request.", 1) is none
+  expect earned.challenge("A title", "A request.", 2) is none
 }
 
 test "any link that's earned opens as the puzzle that was set, which its spell wins in par" {
@@ -97,7 +106,7 @@ test "any link that's earned opens as the puzzle that was set, which its spell w
     }
 
     :earned(earned) = cast(charms, plan) else continue
-    challenge = earned.challenge("A title", "A request.") else panic("the words should do")
+    challenge = earned.challenge("A title", "A request.", none) else panic("the words should do")
     expect challenge_codes.open(challenge_codes.write(challenge)) == challenge
     expect challenge.trials.size == plan.test_count() and challenge.par == count_charms(charms)
     expect wins.attempt(:from_friend(challenge), charms) is :won(_)

@@ -1,7 +1,9 @@
 import test_tabs { css, open_tab }
 import ../helpers { SilentSpeaker, book, write }
 import ../speaker { Speaker }
-import ./filling { add_barn, draft, hens_first_draft, kinds, rows_on_show, show_rows, test_count }
+import ./filling {
+  add_barn, chosen_par, draft, hens_first_draft, kinds, rows_on_show, show_rows, test_count,
+}
 
 with test_tabs, Speaker = SilentSpeaker {}
 
@@ -59,7 +61,7 @@ test "there are one to four rows, of up to twelve animals" {
 test "keys go to the field or the row that has the focus, and not to the book" {
   tab = draft("dh-hd", "d")
   add_barn(tab, "", "", 3)
-  for target in ["Title", "Request", "Animal 1 of the beginning", "How many may follow"] {
+  for target in ["Title", "Request", "Par", "Animal 1 of the beginning", "How many may follow"] {
     for key in ["d", "h", "n", "backspace", "left", "g"] { tab.press_in(target, key) }
   }
 
@@ -83,6 +85,35 @@ test "two tabs show one draft, and neither undoes the other's changes" {
   }
 }
 
+test "the choice of par is kept in every tab, and Undo and Clear leave it alone" {
+  (first, second) = (draft("dh-hd", "dh"), open_tab("/puzzles/new"))
+  expect chosen_par(first) == "Same as my spell"
+  expect first.texts(css("[aria-label=Par] option"))
+    == [Text("Same as my spell")] + List.filled_by(12, index => "{index + 1}")
+
+  second.type("Par", "7")
+  first.click("Undo")
+  expect book(second) == ["duck, hen → hen"] and chosen_par(first) == "7"
+  second.click("Clear")
+  first.reload()
+  expect chosen_par(first) == "7" and chosen_par(second) == "7"
+
+  first.type("Par", "Same as my spell")
+  expect chosen_par(second) == "Same as my spell"
+}
+
+test "a draft from before par could be chosen opens whole, with the same par as its spell" {
+  tab = open_tab("/")
+  tab.store(
+    :local,
+    "puzzle_draft",
+    `{"title":"Hens first","request":"Put the hens on the left.","spell":"dh-hd","plan":{"readers":["wizard"],"shown":[["duck","hen","duck","hen"],["duck","duck","hen"]],"has_barn":true,"barn":{"beginning":[],"kinds":["duck","hen"],"following":4}}}`,
+  )
+  tab.visit("/puzzles/new")
+  expect chosen_par(tab) == "Same as my spell" and tab.value("Title") == "Hens first"
+  expect test_count(tab) == "30 tests in all." and book(tab) == ["duck, hen → hen, duck"]
+}
+
 test "a draft that's damaged in storage gives way to a blank one" {
   tab = open_tab("/puzzles/new")
   tab.store(
@@ -91,6 +122,7 @@ test "a draft that's damaged in storage gives way to a blank one" {
     each(
       "[not json",
       `{"plan": {"shown": []}}`,
+      `{"chosen_par": 13, "plan": {"shown": [["duck"]]}}`,
       `{"plan": {"has_barn": true, "barn": {"kinds": ["duck", "hen"], "following": 99}}}`,
     ),
   )

@@ -25,6 +25,10 @@ pub fn add_barn(tab: BrowserTab, beginning: Str, kinds: Str, following: Int) {
 
 pub fn test_count(tab: BrowserTab) -> Text { tab.texts(css(".barn .count")).join("") }
 
+pub fn chosen_par(tab: BrowserTab) -> Text {
+  tab.texts(css("[aria-label=Par] option[value='{tab.value("Par")}']")).join("")
+}
+
 pub fn rows_on_show(tab: BrowserTab) -> List<Text> {
   List.filled_by(tab.count(css(".animals")), index => tab.name_of(css("#row-{index} .lineup")))
 }

@@ -63,6 +63,25 @@ test "on a laptop, the setter's words and apprentices are all in sight" {
   expect last.y + last.height <= brief.y + brief.height
 }
 
+test "par can be chosen on a laptop and a phone, and a par that's too low is refused in sight" {
+  set_time_limit(120s)
+  size = each((1366, 650), (340, 700))
+  tab = open_blank_tab()
+  tab.resize(size.0, size.1)
+  tab.visit("/puzzles/new")
+  tab.type("Title", "Ducks")
+  tab.type("Request", "W".repeat(200))
+  expect is_inside(tab.bounding_box("Par"), size)
+  tab.type("Par", "1")
+  show_rows(tab, "p")
+  write(tab, spell)
+  tab.click("Cast the spell")
+  expect tab.has_text(css("#verdict"), "Par is 1, but your spell has 5 charms.")
+  expect is_in_window(tab, "#theater, #verdict", size)
+  expect not tab.overflows_horizontally(css("html, .brief"))
+  if size.0 == 1366 { expect is_inside(tab.bounding_box("Par"), size) }
+}
+
 test "random clicks and keys never break the setter's screen" {
   set_time_limit(120s)
   hens_first_draft().run_random_steps(80)

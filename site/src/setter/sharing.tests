@@ -1,8 +1,10 @@
 import test_tabs { BrowserTab, css, open_tab }
-import ../friends/samples { copied_path, from_friends, hens_first, path }
+import ../friends/samples {
+  copied_path, from_friends, hens_first, hens_first_link, old_hens_first_link, path,
+}
 import ../helpers { SilentSpeaker, book, field, headline, status, write }
 import ../speaker { Speaker }
-import ./filling { add_barn, draft, hens_first_draft, test_count }
+import ./filling { add_barn, chosen_par, draft, hens_first_draft, test_count }
 
 with test_tabs, Speaker = SilentSpeaker {}
 
@@ -175,6 +177,69 @@ test "a copy of puzzle 1 is another puzzle, and its link carries the words that 
   expect has_link(tab)
   tab.type("Request", "a".repeat(201))
   expect not has_link(tab) and verdict(tab) == "No link yet. The request needs 1 to 200 characters."
+}
+
+test "with Par left alone, a draft gives the link that it gave before" {
+  set_time_limit(120s)
+  expect cast_for_link(hens_first_draft()) == old_hens_first_link
+}
+
+test "par can be chosen after a cast, in any tab, and the link doesn't tell that it was" {
+  set_time_limit(120s)
+  tab = hens_first_draft()
+  tab.click("Cast the spell")
+  tab.click("Skip to the end")
+  tab.type("Par", "2")
+  expect verdict(tab) == "The spell holds! Your puzzle has 30 tests, and par is 2."
+  expect link(tab) == hens_first_link(2) and field(tab) == "2 hens, 2 ducks"
+
+  other = open_tab("/puzzles/new")
+  other.type("Par", "3")
+  expect chosen_par(tab) == "3" and link(tab) == hens_first_link(3)
+
+  tab.type("Par", "Same as my spell")
+  write(tab, "ddh-hdd.dh-hd")
+  expect cast_for_link(tab) == hens_first_link(2)
+}
+
+test "a chosen par outlasts a reload and a new spell, until it's taken back" {
+  set_time_limit(120s)
+  tab = hens_first_draft()
+  tab.type("Par", "12")
+  tab.reload()
+  for shown in [tab, open_tab("/puzzles/new")] {
+    expect chosen_par(shown) == "12" and not has_link(shown)
+    expect verdict(shown) == "Cast the spell to earn a link. Par will be 12."
+  }
+
+  write(tab, "ddh-hdd.dh-hd")
+  expect cast_for_link(tab) == hens_first_link(12)
+  tab.type("Par", "Same as my spell")
+  expect link(tab) == hens_first_link(2)
+}
+
+test "a chosen par doesn't excuse an apprentice who fails" {
+  set_time_limit(120s)
+  tab = hens_first_draft()
+  tab.type("Par", "5")
+  tab.click("Bram reads too")
+  expect cast_for_refusal(tab) == "The spell goes wrong on row 1 when Bram reads it."
+}
+
+test "a par that the spell doesn't meet gets no link, until either is changed" {
+  set_time_limit(120s)
+  why = "Par is 1, but your spell has 2 charms. Choose a higher par, or shorten the spell."
+  tab = hens_first_draft()
+  tab.type("Par", "1")
+  write(tab, "ddh-hdd.-p.dh-hd")
+  expect cast_for_refusal(tab) == why and chosen_par(tab) == "1"
+  tab.type("Par", "2")
+  expect link(tab) == hens_first_link(2)
+  tab.type("Par", "1")
+  expect not has_link(tab) and verdict(tab) == "No link yet. {why}"
+
+  tab.click("Remove charm 1")
+  expect cast_for_link(tab) == hens_first_link(1)
 }
 
 test "the last of 126 tests can be found, and watched in any of the puzzle's voices" {

@@ -1,7 +1,7 @@
 // What a setter's cast has earned: the link, or the reason why there's none.
 import icons { Icon }
 import ../friends/sharing { CopyLink }
-import ../rules/challenges { is_title, max_request, max_title, max_trials, max_wanted }
+import ../rules/challenges { is_request, is_title, max_request, max_title, max_trials, max_wanted }
 import ../rules/parade { Parade, max_animals, max_steps }
 import ../rules/progress { count_charms }
 import ../rules/setting { Refusal }
@@ -11,10 +11,10 @@ import ./trying_out { tryout }
 
 pub view Verdict(tryout: tryout) {
   live draft = saved.draft
-  live par = count_charms(tryout.spell)
+  live par = setting.par_for(tryout.spell, @draft.chosen_par)
 
   live challenge = if tryout.outcome is some(:earned(earned)) {
-    earned.challenge(@draft.title, @draft.request)
+    earned.challenge(@draft.title, @draft.request, @draft.chosen_par)
   } else {
     none
   }
@@ -22,12 +22,14 @@ pub view Verdict(tryout: tryout) {
   live status = match tryout.outcome {
     none => "Cast the spell to earn a link. Par will be {@par}."
     some(:refused(why)) => "No link yet. {reason(why)}"
-    some(:earned(_)) => if @challenge is not none {
-      "The spell holds! Your puzzle has {tryout.starts.size.with_noun("test", "tests")}, and par is {@par}."
-    } else if is_title(@draft.title) {
+    some(:earned(_)) => if @challenge is some(challenge) {
+      "The spell holds! Your puzzle has {tryout.starts.size.with_noun("test", "tests")}, and par is {challenge.par}."
+    } else if not is_title(@draft.title) {
+      "No link yet. The title needs 1 to {max_title} characters."
+    } else if not is_request(@draft.request) {
       "No link yet. The request needs 1 to {max_request} characters."
     } else {
-      "No link yet. The title needs 1 to {max_title} characters."
+      "No link yet. Par is {@par}, but your spell has {count_charms(tryout.spell)} charms. Choose a higher par, or shorten the spell."
     }
   }
 

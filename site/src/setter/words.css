@@ -1,3 +1,7 @@
+header { display: flex; flex-wrap: wrap; align-items: center; justify-content: space-between; gap: 0.3rem 0.6rem }
+header label { display: flex; align-items: center; gap: 0.4rem; margin: 0 }
+select { width: auto }
+
 .brief > label { display: flex; align-items: flex-start; gap: 0.4rem; margin: 0 }
 .brief > label > :is(input, textarea) { flex: 1; min-width: 0 }
 .caption { display: grid; flex: 0 0 4rem; line-height: 1.15 }

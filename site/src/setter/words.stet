@@ -1,6 +1,6 @@
-// The title and the request of a puzzle that's being set, and who will read it.
+// The title, the request and the par of a puzzle that's being set, and who will read it.
 import ../art/people { Portrait }
-import ../rules/challenges { max_request, max_title, readers_with }
+import ../rules/challenges { max_par, max_request, max_title, readers_with }
 import ../rules/readers { Reader }
 import ../saved
 
@@ -16,7 +16,20 @@ pub view Words() {
 
   // The fields have no maxlength, which would count an emoji as two, and cut a paste short unseen.
   <section class="brief paper">
-    <h1>"Set a puzzle"</h1>
+    <header>
+      <h1>"Set a puzzle"</h1>
+      <label>
+        "Par"
+        <select
+          aria-label="Par"
+          value={@draft.chosen_par}
+          on.change={saved.change_draft(it => it.chosen_par = value)}
+        >
+          <option value="">"Same as my spell"</option>
+          for par in 1..=max_par { <option value={par}>{par}</option> }
+        </select>
+      </label>
+    </header>
     <label>
       <Caption name="Title" text={@draft.title} most={max_title}/>
       <input
