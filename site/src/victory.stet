@@ -36,9 +36,12 @@ pub view Victory(win: Win) {
 fn against_par(charm_count: Int, puzzle: AnyPuzzle) -> Text {
   par = puzzle.par()
   if charm_count > par { return "Do it in {par} for a gold rosette." }
-  if charm_count == par {
-    "That’s as short as the {puzzle.author()}’s own."
-  } else {
-    "That beats the {puzzle.author()}’s {par}!"
+
+  // A setter may have chosen the par, so it says nothing of their own spell.
+  match (puzzle, charm_count == par) {
+    (:built_in(_), true) => "That’s as short as the wizard’s own."
+    (:built_in(_), false) => "That beats the wizard’s {par}!"
+    (:from_friend(_), true) => "That’s the setter’s par."
+    (:from_friend(_), false) => "That beats the setter’s par of {par}!"
   }
 }

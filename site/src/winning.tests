@@ -69,6 +69,12 @@ test "a long spell wins blue, a short one gold, and blank charms don't count" {
   expect tab.count(css("dialog a[href$=hens] [aria-label='gold rosette']")) == 1
 }
 
+test "a first win in par is as short as the wizard's own" {
+  tab = open_tab("/")
+  cast(tab, "h-d")
+  expect banner(tab) == ["The spell holds!", "1 charm. That’s as short as the wizard’s own."]
+}
+
 test "a spell that's shorter than the wizard's wins gold, and is told so" {
   tab = open_tab("/puzzles/leader")
   cast(tab, "gdh-gd.gd-dg.g-.hd-h")

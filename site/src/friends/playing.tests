@@ -4,7 +4,7 @@ import ../rules/challenges { Challenge, challenge, past_the_limits }
 import ../rules/puzzles { Puzzle }
 import ../rules/readers { Reader }
 import ../speaker { Speaker }
-import ./samples { from_friends, hens_first, path }
+import ./samples { from_friends, hens_first, hens_first_link, old_hens_first_link, path }
 
 with test_tabs, Speaker = SilentSpeaker {}
 
@@ -28,7 +28,7 @@ test "a friend's puzzle has a blank book, all seven animals, the setter's par an
 }
 
 test "a friend's puzzle has a barn, rosettes and a best spell, and isn't one of the sixteen" {
-  tab = open_tab(path(hens_first(4)))
+  tab = open_tab(old_hens_first_link)
   cast(tab, "dhdh-hhdd.ddh-hdd")
   expect status(tab) == "Not yet. The spell goes wrong on a row from the barn."
   expect marks(tab, 1) + marks(tab, 2) == ["The wizard passes", "The wizard passes"]
@@ -38,7 +38,7 @@ test "a friend's puzzle has a barn, rosettes and a best spell, and isn't one of 
   expect banner(tab) == ["The spell holds!", "2 charms. Do it in 1 for a gold rosette."]
   expect tab.count(css(".victory [aria-label='blue rosette']")) == 1
   cast(tab, "dh-hd")
-  expect banner(tab) == ["The spell holds!", "1 charm. That’s as short as the setter’s own."]
+  expect banner(tab) == ["The spell holds!", "1 charm. That’s the setter’s par."]
   expect tab.count(css(".victory [aria-label='gold rosette']")) == 1
   expect status(tab) == "All 30 rows came out right." and tab.count(css(".victory a")) == 0
 
@@ -49,6 +49,21 @@ test "a friend's puzzle has a barn, rosettes and a best spell, and isn't one of 
   expect from_friends(tab) == ["Hens first, 30 tests, gold rosette"]
 }
 
+test "gold goes by the link's par, whatever the setter's own spell was" {
+  tab = open_tab(hens_first_link(2))
+  expect tab.texts(css(".par")) == ["The setter’s par: 2"]
+  for (spell, words, rosette) in [
+    ("dddh-hddd.ddh-hdd.dh-hd", "3 charms. Do it in 2 for a gold rosette.", "blue rosette"),
+    ("ddh-hdd.dh-hd", "2 charms. That’s the setter’s par.", "gold rosette"),
+    ("dh-hd", "1 charm. That beats the setter’s par of 2!", "gold rosette"),
+  ] {
+    cast(tab, spell)
+    expect banner(tab) == ["The spell holds!", words]
+    expect tab.name_of(css(".victory .prize svg")) == rosette
+    expect from_friends(tab) == ["Hens first, 30 tests, {rosette}"]
+  }
+}
+
 test "one row with no barn is spoken of as one, and the setter's par can be beaten" {
   tab = open_tab(path(Challenge { ..challenge("dp-d"), par: 2, readers: Reader.all }))
   expect status(tab) == "The spell has to work on this row." and tab.count(css(".habit")) == 3
@@ -57,7 +72,7 @@ test "one row with no barn is spoken of as one, and the setter's par can be beat
   expect field(tab) == "duck, pig"
   cast(tab, "p-")
   expect status(tab) == "The row came out right, whoever read the spell."
-  expect banner(tab) == ["The spell holds!", "1 charm. That beats the setter’s 2!"]
+  expect banner(tab) == ["The spell holds!", "1 charm. That beats the setter’s par of 2!"]
 }
 
 test "a friend's puzzle never brings the ending" {

@@ -56,7 +56,7 @@ pub fn AnyPuzzle.par(self) -> Int {
   }
 }
 
-// Whose spell the par is from.
+// Whose par it is.
 pub fn AnyPuzzle.author(self) -> Text {
   if self is :built_in(_) { "wizard" } else { "setter" }
 }
