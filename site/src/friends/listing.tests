@@ -3,7 +3,9 @@ import ../helpers { SilentSpeaker, book, status, write }
 import ../rules/challenges { Challenge }
 import ../speaker { Speaker }
 import ./copier { Copier }
-import ./samples { copied_path, from_friends, hens_first, path }
+import ./samples {
+  copied_path, from_friends, hens_first, hens_first_link, old_hens_first_link, path,
+}
 
 with test_tabs, Speaker = SilentSpeaker {}
 
@@ -16,12 +18,24 @@ test "puzzles are listed once each, latest arrival first, and share nothing unde
 
   tab.visit(path(hens_first(5)))
   expect book(tab) == ["nobody → nobody"] and tab.count(css("#best-size")) == 0
-  both: List<Text> = ["Hens first, 62 tests", "Hens first, 30 tests, gold rosette"]
+  both: List<Text> = ["Hens first, 62 tests, par 1", "Hens first, 30 tests, par 1, gold rosette"]
   expect from_friends(tab) == both
 
   tab.visit(path(hens_first(4)))
   tab.reload()
   expect book(tab) == ["duck, hen → hen, duck"] and from_friends(tab) == both
+}
+
+test "another par makes another puzzle, and the list tells them apart" {
+  tab = open_tab(old_hens_first_link)
+  write(tab, "dh-hd")
+  tab.click("Cast the spell")
+  expect tab.texts(css("#best-size")) == ["1 charm"]
+
+  tab.visit(hens_first_link(2))
+  expect book(tab) == ["nobody → nobody"] and tab.count(css("#best-size")) == 0
+  expect from_friends(tab)
+    == ["Hens first, 30 tests, par 2", "Hens first, 30 tests, par 1, gold rosette"]
 }
 
 test "going from one friend's puzzle to another takes no spell, verdict or Undo along" {
@@ -38,7 +52,8 @@ test "going from one friend's puzzle to another takes no spell, verdict or Undo 
 
   tab.back()
   expect book(tab) == ["duck, hen → hen, duck"]
-  expect from_friends(tab) == ["Hens first, 62 tests, gold rosette", "Hens first, 30 tests"]
+  expect from_friends(tab)
+    == ["Hens first, 62 tests, par 1, gold rosette", "Hens first, 30 tests, par 1"]
 }
 
 test "a puzzle's link can be copied again, from the puzzle and from the list" {
@@ -71,8 +86,11 @@ test "puzzles that arrive in two tabs are listed in both" {
   first.visit(path(hens_first(4)))
   second.visit(path(hens_first(5)))
   for tab in [first, second] {
-    expect from_friends(tab)
-      == ["Hens first, 62 tests", "Hens first, 30 tests", "Hens first, 15 tests"]
+    expect from_friends(tab) == [
+      "Hens first, 62 tests, par 1",
+      "Hens first, 30 tests, par 1",
+      "Hens first, 15 tests, par 1",
+    ]
   }
 }
 
@@ -80,5 +98,5 @@ test "a puzzle that's damaged in storage spoils no other" {
   tab = open_tab(path(hens_first(4)))
   kept = tab.stored(:local, "from_friends") else panic("nothing was saved")
   tab.store(:local, "from_friends", kept.replace("[", `["nonsense",`))
-  expect from_friends(tab) == ["Hens first, 30 tests"]
+  expect from_friends(tab) == ["Hens first, 30 tests, par 1"]
 }

@@ -46,7 +46,7 @@ test "a friend's puzzle has a barn, rosettes and a best spell, and isn't one of 
   tab.reload()
   expect book(tab) == ["nobody → nobody"] and tab.texts(css("#best-size")) == ["1 charm"]
   expect tab.texts(css(".tally")) == ["0/16"]
-  expect from_friends(tab) == ["Hens first, 30 tests, gold rosette"]
+  expect from_friends(tab) == ["Hens first, 30 tests, par 1, gold rosette"]
 }
 
 test "gold goes by the link's par, whatever the setter's own spell was" {
@@ -60,7 +60,7 @@ test "gold goes by the link's par, whatever the setter's own spell was" {
     cast(tab, spell)
     expect banner(tab) == ["The spell holds!", words]
     expect tab.name_of(css(".victory .prize svg")) == rosette
-    expect from_friends(tab) == ["Hens first, 30 tests, {rosette}"]
+    expect from_friends(tab) == ["Hens first, 30 tests, par 2, {rosette}"]
   }
 }
 

@@ -30,7 +30,7 @@ pub fn hens_first_link(par: Int) -> Text { path(Challenge { ..hens_first(4), par
 // This was copied from the game as it was before par could be chosen.
 pub const old_hens_first_link = "/puzzles/sent#eyJ0aXRsZSI6IkhlbnMgZmlyc3QiLCJyZXF1ZXN0IjoiUHV0IHRoZSBoZW5zIG9uIHRoZSBsZWZ0LiIsInJlYWRlcnMiOlsid2l6YXJkIl0sInRlc3RzIjoiZGhkaC1oaGRkLmRkaC1oZGQuZC1kLmgtaC5kZC1kZC5kaC1oZC5oZC1oZC5oaC1oaC5kZGQtZGRkLmRoZC1oZGQuZGhoLWhoZC5oZGQtaGRkLmhkaC1oaGQuaGhkLWhoZC5oaGgtaGhoLmRkZGQtZGRkZC5kZGRoLWhkZGQuZGRoZC1oZGRkLmRkaGgtaGhkZC5kaGRkLWhkZGQuZGhoZC1oaGRkLmRoaGgtaGhoZC5oZGRkLWhkZGQuaGRkaC1oaGRkLmhkaGQtaGhkZC5oZGhoLWhoaGQuaGhkZC1oaGRkLmhoZGgtaGhoZC5oaGhkLWhoaGQuaGhoaC1oaGhoIiwic2hvd24iOjIsInBhciI6MX0.2485336567"
 
-// The list under "From friends", as in ["Hens first, 30 tests, gold rosette"].
+// The list under "From friends", as in ["Hens first, 30 tests, par 1, gold rosette"].
 pub fn from_friends(tab: BrowserTab) -> List<Text> {
   tab.click("Puzzles")
   entries = List.filled_by(tab.count(css(".friends li")), index => {

@@ -32,6 +32,7 @@ test "the largest puzzle can be set and played, with each verdict in sight" {
   for name in ["Pip", "Marigold", "Bram"] { tab.click("{name} reads too") }
   show_rows(tab, "{"pg".repeat(6)} {"gp".repeat(6)} {"g".repeat(12)} p")
   add_barn(tab, "pp", "gp", 6)
+  tab.type("Par", "12")
   write(tab, spell)
   tab.click("Cast the spell")
   expect is_in_window(tab, "#theater, #verdict", size)

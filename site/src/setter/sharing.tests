@@ -169,7 +169,8 @@ test "a copy of puzzle 1 is another puzzle, and its link carries the words that 
   tab.type("Title", title)
   other.visit(link(tab))
   expect other.texts(css("h1")) == [title] and book(tab) == ["hen → duck"]
-  expect from_friends(other) == ["{title}, 121 tests", "No more hens, 121 tests, gold rosette"]
+  expect from_friends(other)
+    == ["{title}, 121 tests, par 1", "No more hens, 121 tests, par 1, gold rosette"]
 
   tab.type("Title", "")
   expect not has_link(tab) and verdict(tab) == "No link yet. The title needs 1 to 40 characters."
