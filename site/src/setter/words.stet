@@ -19,7 +19,7 @@ pub view Words() {
     <header>
       <h1>"Set a puzzle"</h1>
       <label>
-        "Par"
+        <span>"Par"</span>
         <select
           aria-label="Par"
           value={@draft.chosen_par}
