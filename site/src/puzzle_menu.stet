@@ -50,7 +50,9 @@ view FriendList(on.leave) {
           <li>
             <a href={sharing.path(challenge)} on.click={on.leave()}>
               <span dir="auto">{challenge.title}</span>
-              <small>"{challenge.trials.size.with_noun("test", "tests")}, par {challenge.par}"</small>
+              <small>
+                "{challenge.trials.size.with_noun("test", "tests")}, par {challenge.par}"
+              </small>
               if saved.current.rosette(:from_friend(challenge)) is some(rosette) {
                 <Prize rosette={rosette}/>
               }

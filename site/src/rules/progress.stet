@@ -61,6 +61,11 @@ pub fn Progress.rosette(self, puzzle: AnyPuzzle) -> Rosette? {
   claim (result is none) == (@best(puzzle) is none)
   claim (result == :gold) == (@best(puzzle) is some(fewest) and fewest <= puzzle.par())
 
+  // For a friend's puzzle, that's the par in its link.
+  claim if puzzle is :from_friend(sent) {
+    (result == :gold) == (@best(puzzle) is some(fewest) and fewest <= sent.par)
+  }
+
   rosette_for(puzzle, try @best(puzzle))
 }
 
