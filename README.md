@@ -172,7 +172,8 @@ functions, and not the views and handlers that call them, and they say nothing o
 - A reader's closing remark is a happy one exactly when the parade has stopped on the requested row.
 - Only recording such a win changes a player's rosettes, and only for the puzzle that was won. No
   win is lost or made worse. A rosette is gold exactly when the shortest winning spell has no more
-  finished charms than the puzzle's par. Keeping all this in the browser is only tested.
+  finished charms than the puzzle's par, which for a friend's is the one in its link. Keeping all this in
+  the browser is only tested.
 - Recording a win makes it the puzzle's best spell, charm for charm, unless the one that's kept has
   fewer finished charms, and then that stays. The other puzzles' are left alone. None is ever lost or
   swapped for a longer one. That a best spell wins its puzzle is checked each time that it's read.
@@ -182,8 +183,9 @@ functions, and not the views and handlers that call them, and they say nothing o
   least one, and every chosen apprentice passes them all. If it's refused, the reason is true, and so is
   the row that's blamed. Which rows a barn has, and their count, is only tested.
 - The puzzle that's earned has the setter's words, readers and rows, and requests what the wizard leaves.
-  The setter's spell wins it, and has exactly its par in finished charms. That it's within a link's
-  limits is checked each time that a link is offered.
+  Its par is the chosen one, or else the spell's count of finished charms. The setter's spell wins it,
+  in no more than that par. It's withheld only if the words won't do, or the chosen par is below that
+  count. That it's within a link's limits is checked each time that a link is offered.
 - The code in a link opens as exactly the puzzle that was written, if that's within the limits, and
   otherwise not at all. One that's cut short never opens. The check of the limits is only tested.
 - Two puzzles are saved under the same name only if their words, readers, tests, rows on show and par
@@ -221,12 +223,14 @@ The compiler also checks that only saved.stet and sound.stet use the browser's s
 - That a set barn has the rows that its choices give, and the count that's shown. Small ones are compared
   with a second version of the rule.
 - That the setter's screen keeps its draft, and offers a link only for what was cast, with the words
-  that are on screen.
+  and the par that are on screen. A draft from before par could be chosen still opens, and a link that
+  was copied then is still the same, letter for letter.
 - That a link is refused if it has a character changed, lost or added, or is just past any one limit,
   and that a broken link saves nothing.
-- The list under From friends, and that links and saved names keep the form that they first had.
+- The list under From friends, the banner's words, and that links and saved names keep the form that
+  they first had.
 - That par and the verdict are in sight at 1366×650, that no badge covers a neighbor, and that the largest
-  puzzle can be set and played at that size and at 340×700.
+  puzzle can be set and played at that size and at 340×700, with its par chosen.
 - Which words are spoken, and that each step makes a noise. Nobody has listened to either.
 
 ## The code
