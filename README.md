@@ -155,8 +155,15 @@ grows with its tests, from about 500 characters for 30 short ones to about 6,000
 ## What's proved
 
 These hold for every spell and every row, and for friends' puzzles as well as the sixteen. The claims are in
-site/src/rules, site/src/book/draft.stet and site/src/stage/speech.stet. They're about the rules'
-functions, and not the views and handlers that call them, and they say nothing of a call that panics.
+site/src/rules, site/src/book/draft.stet and site/src/stage/speech.stet. They say nothing of a call that
+panics, and three jobs that they rely on are only tested:
+
+- Finding a puzzle's tests, requested rows and readers. That includes the rows in a barn, their count,
+  and the apprentices that a setter has chosen.
+- Checking that a title, a request or a link is within its limits.
+- The page's part: handing the rules what's on screen, showing their answers, and saving in the browser.
+
+Casting a spell:
 
 - Every step in a parade's record uses the first charm that applies, at its leftmost match, and
   leaves the animals on either side as they were.
@@ -165,34 +172,41 @@ functions, and not the views and handlers that call them, and they say nothing o
   nothing else.
 - A reader says each word in one way, wherever it stands in a spell. The wizard makes no mistakes,
   and each apprentice makes just the one that's given above.
-- The wizard reads in every chapter. Each apprentice reads in their own and at the fair.
-- A spell wins a puzzle if and only if, on every one of that puzzle's tests and for every one of its
-  readers, the spell as read stops within the limits on exactly the requested row. If it loses, the
-  judge names a row and a reader that do fail. What those tests and requested rows are is only tested.
+- Every chapter lists the wizard as a reader. An apprentice is listed only in their own and at the fair.
+- A spell wins exactly when it stops within the limits on the requested row, on every test and for
+  every reader. If it loses, the judge names a row and a reader that do fail.
 - A reader's closing remark is a happy one exactly when the parade has stopped on the requested row.
-- Only recording such a win changes a player's rosettes, and only for the puzzle that was won. No
-  win is lost or made worse. A rosette is gold exactly when the shortest winning spell has no more
-  finished charms than the puzzle's par, which for a friend's is the one in its link. Keeping all this in
-  the browser is only tested.
-- Recording a win makes it the puzzle's best spell, charm for charm, unless the one that's kept has
-  fewer finished charms, and then that stays. The other puzzles' are left alone. None is ever lost or
-  swapped for a longer one. That a best spell wins its puzzle is checked each time that it's read.
+
+Rosettes and saved spells:
+
+- Only a win changes a player's rosettes, and only for the puzzle that was won. No win is lost or made
+  worse.
+- A rosette is gold exactly when the shortest win has no more finished charms than the puzzle's par.
+  A friend's puzzle goes by the par in its link.
+- A win becomes the puzzle's best spell, charm for charm, unless the one that's kept has fewer finished
+  charms. No best spell is lost, swapped for a longer one, or changed by a win on another puzzle. That
+  a best spell wins its puzzle is checked each time that it's read.
 - A spell that's written out for a link, or kept for a puzzle, reads back the same. Keeping one leaves
   the other puzzles' spells alone.
+- Two different puzzles are never saved under one name, so they never share a spell or a win.
+
+Puzzles for friends:
+
 - A setter's cast earns a link only if the wizard stops on every test with at most 24 animals, changes at
-  least one, and every chosen apprentice passes them all. If it's refused, the reason is true, and so is
-  the row that's blamed. Which rows a barn has, and their count, is only tested.
-- The puzzle that's earned has the setter's words, readers and rows, and requests what the wizard leaves.
-  Its par is the chosen one, or else the spell's count of finished charms. The setter's spell wins it,
-  in no more than that par. It's withheld only if the words won't do, or the chosen par is below that
-  count. That it's within a link's limits is checked each time that a link is offered.
-- The code in a link opens as exactly the puzzle that was written, if that's within the limits, and
-  otherwise not at all. One that's cut short never opens. The check of the limits is only tested.
-- Two puzzles are saved under the same name only if their words, readers, tests, rows on show and par
-  are the same, and a friend's never has the name of one of the sixteen.
-- A puzzle that arrives goes first in the saved list, unless it's there already. The rest keep their order.
-- The spellbook accepts a spell exactly when it has at most 12 charms and 4 animals on a side, and
-  holds it unchanged. An empty spell becomes one blank charm. No edit takes it past those limits.
+  least one, and every reader passes them all. If it's refused, the reason is true of the row that's blamed.
+- After such a cast, the link is held back only if the title or the request is outside its limits, or
+  the chosen par is below the spell's count of finished charms.
+- The link's puzzle has the setter's words, and the readers and rows that were cast. It requests what the
+  wizard leaves. Its par is the chosen one, or else the spell's count of finished charms.
+- The setter's spell wins that puzzle, in no more than its par.
+- The code in a link opens as exactly the puzzle that was written, or not at all if that's past the limits.
+  The limits are checked each time that a link is offered. A code that's cut short never opens.
+- A puzzle that arrives goes first in the list, unless it's there already. The rest keep their order.
+
+The spellbook:
+
+- It accepts a spell exactly when that has at most 12 charms and 4 animals on a side, and holds it
+  unchanged. An empty spell becomes one blank charm. No edit takes it past those limits.
 - Writing or erasing an animal changes only the side at the cursor. Adding, removing or moving a
   charm leaves the others as they were, and in their order. Moving the cursor changes no charm.
 
