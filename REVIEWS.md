@@ -42,3 +42,54 @@ README.md allows each of these, or doesn't rule it out, but a player could be hu
    by hand, the game opens at 0/16, though it still offers the best spells that won them.
 6. **A hand-made link opens with no sign that it may be unwinnable.** One was tried that has par 1, and
    requests a hen for a duck, a goose for two, and 24 animals for three.
+
+## 2027-01-09, at 120b862
+
+A second review, of what the first didn't try. **One small bug was found, in what's drawn.** No wrong
+verdict, rosette or link was seen.
+
+### The bug
+
+**In a light high-contrast theme, the chosen row is shown without its count, and so reads as another row.**
+
+- **Input:** Turn on forced colors with a light palette, as in Windows' high contrast. Here that was
+  Chromium's emulation of `forced-colors: active`. Open Moose on the loose, and look at test 1, which is
+  the chosen one.
+- **Right answer:** "1", two moose, an arrow, "12×" and a duck, as in the usual colors. The test requests
+  twelve ducks, and the tests that aren't chosen do show their counts in this theme.
+- **What it did:** It showed two moose, a gap and one duck. The number, the arrow and "12×" are white on
+  white. The stage's "Requested" is right, so the two disagree. On the setter's screen, the chosen row on
+  show does the same: `dhdhdddddddd` looks like `dhdh`, a gap and one duck.
+
+### What was tried
+
+All of it was on the built site, in Chromium. Touch, phones and themes were emulated.
+
+- 2,100 random keys, clicks and reloads in two tabs, on two of the sixteen and a friend's puzzle, with 138
+  wins. After each, the stage, figures, marks, verdict, saved spell, saved win and best spell agreed with
+  a separate model. So did the animals as drawn, at 72 places that were picked on the chart.
+- Moving charms by finger, by taps and by keys. Editing, removing or clearing while one is held, and
+  another tab's edit during a drag. Keys in dialogs and choices, and after a button is disabled.
+- The five charms in sight, on all four kinds of screen, at nine sizes from 960×512 to 1920×1080. With a
+  mouse that always held. With touch, in the shorter windows, one of the five can be clipped. That was by
+  3 pixels at 1366×650, where it can still be read.
+- Setting, copying and winning a puzzle by touch, and a phone's list of 126 tests with long requested rows.
+- Three earlier versions, each left open beside this one. No win or par was lost, and the draft from before
+  par could be chosen gave the same link.
+- Blocked storage, no clipboard, going offline, a frozen tab, odd addresses, and quick edits in the open
+  field. A cast of 126 long tests with three readers took about 3 seconds, on a processor slowed six times.
+
+### For the owner to decide
+
+The first review's six still stand, since no code has changed. These are new.
+
+1. **On a phone that's held sideways, a cast hides what the reader says.** At 844×340, cast `h-p` on No more
+   hens. The animals and the chart are in sight, but the speech bubble is wholly above the window, and the
+   verdict is far below it. So no words say that the spell failed, and an apprentice's misreading isn't
+   seen either. README.md says that a cast brings the stage into view, but here it's taller than the window.
+2. **A setter's spell is easily lost for good.** Cast it for a link, press Clear, visit the open field and
+   go Back. The book is blank, and Undo is disabled. The link holds none of the spell, and the setter's
+   screen has no My best spell.
+3. **A setter's tab that was left open from the previous version stops saving** once a newer tab chooses
+   a par. It says "Your changes couldn't be saved on this device", and not that it's out of date. After a
+   reload, the edits that were made in it are gone.
