@@ -100,3 +100,29 @@ test "a puzzle that's damaged in storage spoils no other" {
   tab.store(:local, "from_friends", kept.replace("[", `["nonsense",`))
   expect from_friends(tab) == ["Hens first, 30 tests, par 1"]
 }
+
+test "a win lists its puzzle, if the saved list has lost it" {
+  tab = open_tab(path(hens_first(4)))
+  is_heard = each(true, false)
+  for key in tab.stored_keys(:local) { tab.store(:local, key, none, is_heard: is_heard) }
+  expect from_friends(open_tab("/")) == []
+
+  write(tab, "dh-hd")
+  tab.click("Cast the spell")
+  tab.close()
+  expect from_friends(open_tab("/")) == ["Hens first, 30 tests, par 1, gold rosette"]
+}
+
+test "a puzzle that can't be saved gets a warning, and a win saves it once there's room" {
+  tab = open_tab(path(hens_first(3)))
+  tab.set_storage_full(true)
+  tab.visit(path(hens_first(4)))
+  expect tab.has_text(css("#notices"), "Your changes couldn't be saved on this device.")
+  expect from_friends(tab) == ["Hens first, 30 tests, par 1", "Hens first, 15 tests, par 1"]
+
+  tab.set_storage_full(false)
+  write(tab, "dh-hd")
+  tab.click("Cast the spell")
+  expect from_friends(open_tab("/"))
+    == ["Hens first, 30 tests, par 1, gold rosette", "Hens first, 15 tests, par 1"]
+}
