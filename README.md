@@ -9,7 +9,7 @@ It's a web page of HTML and SVG, written in Stet. Stet's pages are experimental,
 only been tried in Chromium.
 
     stet run --watch    # serves it at http://127.0.0.1:8080, and needs Node 22.15 or later
-    stet test
+    stet test           # with --scripts, it needs Python 3 for the scripts in test/
     stet prove
     stet release        # writes the site to site/dist
 
@@ -28,9 +28,9 @@ field's spell and starting row are kept only in its address, and Undo covers bot
 link can't be read, or is too large, the field says so.
 
 Saving has three limits. If the browser is killed, the last few seconds of play can be lost, and at
-worst a minute. If two tabs save within a few milliseconds, one of the two changes can be lost. And a
-browser has room for about 200 of the largest puzzles from friends, or over a thousand small ones. They
-can't be removed one by one.
+worst a minute. If two tabs save a spell, a win or the draft within a few milliseconds, one of the two
+changes can be lost. And a browser has room for about 200 of the largest puzzles from friends, or over a
+thousand small ones. They can't be removed one by one.
 
 ## The rules
 
@@ -131,6 +131,7 @@ These must always hold:
 - A link carries the par that's on screen when it's copied.
 - A friend's rosette is gold exactly when their shortest win has no more finished charms than that par.
 - A link that has been sent goes on opening the same puzzle.
+- Opening one friend's puzzle never costs a player another.
 
 Decided here:
 
@@ -143,7 +144,10 @@ Decided here:
   hold the same rows make the same one, however they were described.
 - A row on show that's empty or repeated is refused, and not skipped.
 - If several things are wrong, a cast blames the rows first, then the wizard, and then an apprentice.
-- A puzzle arrives when its link is first opened. Opening it again doesn't move it up the list.
+- A puzzle arrives when its link is first opened. Opening it again doesn't move it up the list. Those
+  that open together are each listed once, in any order, above the earlier ones.
+- A win lists its puzzle if it's missing, as a new arrival. A puzzle that there's no room to save gets a
+  warning, and is listed only in its own tab until a win or another visit saves it.
 - A friend's puzzle has no Next puzzle button.
 - There's one draft, which every tab shows. Undo covers just its spell. After a reload, it has to be
   cast again to earn its link.
@@ -201,7 +205,8 @@ Puzzles for friends:
 - The setter's spell wins that puzzle, in no more than its par.
 - The code in a link opens as exactly the puzzle that was written, or not at all if that's past the limits.
   The limits are checked each time that a link is offered. A code that's cut short never opens.
-- A puzzle that arrives goes first in the list, unless it's there already. The rest keep their order.
+- A puzzle that arrives goes above all those that its tab knows of, unless it's there already. The rest
+  keep their order. That tabs don't overwrite one another's arrivals is only tested.
 
 The spellbook:
 
@@ -242,7 +247,9 @@ The compiler also checks that only saved.stet and sound.stet use the browser's s
 - That a link is refused if it has a character changed, lost or added, or is just past any one limit,
   and that a broken link saves nothing.
 - The list under From friends, the banner's words, and that links and saved names keep the form that
-  they first had.
+  they first had. A list that an earlier version saved still opens, in its order.
+- That links which open together are all listed, and that a win lists a missing puzzle. One test lands
+  the tabs' saves in random orders, and a script opens four at once in Chromium, ten times.
 - That par and the verdict are in sight at 1366×650, that no badge covers a neighbor, and that the largest
   puzzle can be set and played at that size and at 340×700, with its par chosen.
 - Which words are spoken, and that each step makes a noise. Nobody has listened to either.

@@ -16,7 +16,7 @@ import ./trial_list { TrialList }
 import ./victory { Victory }
 import ./workshop { Workshop }
 
-pub view PuzzleScreen(puzzle: AnyPuzzle) {
+pub view PuzzleScreen(puzzle: AnyPuzzle, on.win) {
   live kinds = puzzle.tray()
   live starter = notation.spell(puzzle.starter())
   live kept = Work { spell: saved.current.spell(puzzle) }
@@ -34,7 +34,11 @@ pub view PuzzleScreen(puzzle: AnyPuzzle) {
 
   fn cast() {
     @exam.judge_spell()
-    if @exam.verdict is :passed(win) { saved.record_win(win) }
+    if @exam.verdict is :passed(win) {
+      saved.record_win(win)
+      on.win()
+    }
+
     replay()
   }
 

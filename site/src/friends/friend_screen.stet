@@ -2,20 +2,15 @@
 import ../masthead { Masthead }
 import ../puzzle_screen { PuzzleScreen }
 import ../rules/challenge_codes
+import ../rules/challenges { Challenge }
 import ../saved
 
 pub view FriendScreen(code: Text) {
   live opened = challenge_codes.open(code)
 
-  task arrive {
-    restart on code
-
-    if @opened is some(challenge) { saved.receive(challenge) }
-  }
-
   if @opened is some(challenge) {
     // Links differ only after their "#", which alone wouldn't start the screen afresh.
-    <PuzzleScreen key={code} puzzle={:from_friend(challenge)}/>
+    <SentPuzzle key={code} challenge={challenge}/>
   } else {
     <title>"Too Many Ducks"</title>
     <Masthead/>
@@ -27,4 +22,12 @@ pub view FriendScreen(code: Text) {
       <p><a href="/">"Go back to the farm"</a></p>
     </main>
   }
+}
+
+view SentPuzzle(challenge: Challenge) {
+  live arrival = saved.arrival(challenge)
+
+  task arrive { @arrival.list_if_missing() }
+
+  <PuzzleScreen puzzle={:from_friend(challenge)} on.win={@arrival.list_if_missing()}/>
 }

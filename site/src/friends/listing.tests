@@ -1,5 +1,7 @@
+import json
 import test_tabs { css, open_tab }
 import ../helpers { SilentSpeaker, book, status, write }
+import ../rules/challenge_codes
 import ../rules/challenges { Challenge }
 import ../speaker { Speaker }
 import ./copier { Copier }
@@ -94,11 +96,29 @@ test "puzzles that arrive in two tabs are listed in both" {
   }
 }
 
+fn code(sent: Challenge) -> Text { challenge_codes.write(sent) }
+
 test "a puzzle that's damaged in storage spoils no other" {
   tab = open_tab(path(hens_first(4)))
-  kept = tab.stored(:local, "from_friends") else panic("nothing was saved")
-  tab.store(:local, "from_friends", kept.replace("[", `["nonsense",`))
+  expect tab.stored(:local, "from_friends/{code(hens_first(4))}") == "1"
+  tab.store(:local, "from_friends", `{"codes":["nonsense"]}`)
+  tab.store(:local, "from_friends/nonsense", "2")
   expect from_friends(tab) == ["Hens first, 30 tests, par 1"]
+
+  tab.store(:local, "from_friends/{code(hens_first(3))}", each("", "-1", "9223372036854775807"))
+  tab.visit(path(hens_first(5)))
+  expect from_friends(tab)
+    == ["Hens first, 62 tests, par 1", "Hens first, 30 tests, par 1", "Hens first, 15 tests, par 1"]
+}
+
+test "a list that an earlier version saved keeps its order, below the puzzles that come later" {
+  tab = open_tab("/")
+  codes = [3, 4, 2].map(par => code(Challenge { ..hens_first(4), par }))
+  tab.store(:local, "from_friends", "\{\"codes\":{json.encode(codes)}}")
+  expect from_friends(tab) == [3, 4, 2].map(par => "Hens first, 30 tests, par {par}")
+
+  for par in [1, 2, 5] { tab.visit(hens_first_link(par)) }
+  expect from_friends(tab) == [5, 1, 3, 4, 2].map(par => "Hens first, 30 tests, par {par}")
 }
 
 test "a win lists its puzzle, if the saved list has lost it" {
