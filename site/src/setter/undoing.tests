@@ -1,9 +1,10 @@
+import random
 import test_tabs { BrowserTab, css, open_tab }
 import ../friends/samples { copied_path, hens_first, path }
 import ../helpers { SilentSpeaker, book, write }
 import ../rules/challenges { Challenge }
 import ../speaker { Speaker }
-import ./filling { hens_first_draft, rows_on_show }
+import ./filling { hens_first_draft, kinds, rows_on_show }
 
 with test_tabs, Speaker = SilentSpeaker {}
 
@@ -34,4 +35,93 @@ test "Undo brings back a removed row and its link, and leaves the title and the 
   expect book(tab) == ["duck, hen → hen, duck"]
   tab.click("Copy puzzle link")
   expect copied_path(tab) == path(Challenge { ..hens_first(4), title: "Hens left", par: 3 })
+}
+
+type Step =
+  | write_in_charm
+  | add_charm
+  | clear
+  | type_in_row
+  | pick_for_row
+  | erase_from_row
+  | add_row
+  | remove_row
+  | change_the_rest
+  | undo
+  | redo
+
+fn take_step(tab: BrowserTab, step: Step, edit dice: random.Rng) {
+  row = dice.below(tab.count(css(".animals")))
+  match step {
+    :write_in_charm => tab.click("Add goose to the charm")
+    :add_charm => tab.press("n")
+    :clear => tab.click("Clear")
+    :type_in_row => tab.press_in(css("#row-{row}"), "p")
+    :pick_for_row => tab.click("Add cat to the row")
+    :erase_from_row => tab.press_in(css("#row-{row}"), "backspace")
+    :add_row => if tab.is_enabled("Add a row") { tab.click("Add a row") }
+    :remove_row => if tab.is_enabled("Remove row 1") { tab.click("Remove row {row + 1}") }
+    :change_the_rest => change_the_rest(tab, 1 + dice.below(12))
+    :undo => tab.press("ctrl+z")
+    :redo => tab.press("ctrl+shift+z")
+  }
+}
+
+fn change_the_rest(tab: BrowserTab, number: Int) {
+  for field in ["Title", "Request", "Par"] { tab.type(field, "{number}") }
+  tab.click("Pip reads too")
+  tab.click("Let hens follow")
+}
+
+// What Undo covers.
+fn work(tab: BrowserTab) -> List<Text> { book(tab) + rows_on_show(tab) }
+
+// What it leaves alone.
+fn rest(tab: BrowserTab) -> Text {
+  fields = ["Title", "Request", "Par"].map(field => tab.value(field)).join(", ")
+  "{fields}, {tab.is_checked("Pip reads too")}, {kinds(tab).size}"
+}
+
+// All the work that one tab has shown, and where Undo and Redo have got to in it.
+data Seen { works: List<List<Text>>, at: Int = 0 }
+
+fn Seen.note(edit self, now: List<Text>) {
+  if now == @works[@at] { return }
+  @at += 1
+  @works.truncate(@at)
+  @works.push(now)
+}
+
+test "Undo and Redo go through each edit to the spell or the rows, from any tab, and no other" {
+  set_time_limit(180s)
+  var dice = random.new(each(1, 2, 3))
+  first = open_tab("/puzzles/new")
+  first.click("Add a barn")
+  tabs = [first, open_tab("/puzzles/new")]
+  var seen = List.filled(2, Seen { works: [work(first)] })
+  steps: List<Step> = Step.all + [Step.undo, Step.undo, Step.redo]
+  for _ in 0..50 {
+    (busy, step) = (dice.below(2), steps[dice.below(steps.size)])
+    before = rest(tabs[busy])
+    take_step(tabs[busy], step, edit dice)
+    match step {
+      :undo => seen[busy].at = max(seen[busy].at - 1, 0)
+      :redo => seen[busy].at = min(seen[busy].at + 1, seen[busy].works.size - 1)
+      else => seen[busy].note(work(tabs[busy]))
+    }
+
+    expected = copy seen[busy].works[seen[busy].at]
+    seen[1 - busy].note(expected)
+    for index, tab in tabs {
+      expect work(tab) == expected
+      expect tab.is_enabled("Undo") == (seen[index].at > 0)
+      expect tab.is_enabled("Redo") == (seen[index].at < seen[index].works.size - 1)
+    }
+
+    if step != :change_the_rest { expect rest(tabs[busy]) == before }
+  }
+
+  last = work(first)
+  first.reload()
+  expect work(first) == last
 }
