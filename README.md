@@ -132,6 +132,7 @@ These must always hold:
 - A friend's rosette is gold exactly when their shortest win has no more finished charms than that par.
 - A link that has been sent goes on opening the same puzzle.
 - Opening one friend's puzzle never costs a player another.
+- Undo takes back the latest edit to the spell or the rows, and nothing else.
 
 Decided here:
 
@@ -149,8 +150,10 @@ Decided here:
 - A win lists its puzzle if it's missing, as a new arrival. A puzzle that there's no room to save gets a
   warning, and is listed only in its own tab until a win or another visit saves it.
 - A friend's puzzle has no Next puzzle button.
-- There's one draft, which every tab shows. Undo covers just its spell. After a reload, it has to be
-  cast again to earn its link.
+- There's one draft, which every tab shows. After a reload, it has to be cast again to earn its link.
+- Undo and Redo cover the spell and the rows on show, one edit at a time, whichever tab made it. Adding
+  or erasing an animal is an edit, and so is adding or removing a row. They leave the title, request,
+  apprentices, barn and par alone.
 
 **A link that's made by hand may be unwinnable,** since it has no spell to check. Its checksum catches
 accidents, and not forgery. Anyone who decodes a link can read its barn and the requested rows. A link
@@ -236,7 +239,8 @@ The compiler also checks that only saved.stet and sound.stet use the browser's s
 - That the buttons, the keys and dragging make the right edit, and that the page fits a phone.
 - Which charms are in sight during a parade and after an edit, at 1366×650 and 1280×800, and that the
   stage stays still at those sizes and at 390×800.
-- That Undo and Redo go through just the spells and rows that have been on screen.
+- That Undo and Redo go through just the spells and rows that have been on screen, in the open field
+  and in two tabs on the setter's screen.
 - That a copied link opens what was on screen, and that one that can't be read gets a warning.
 - That the ending is shown once all sixteen are solved, in any order, and never for a friend's puzzle.
 - That a set barn has the rows that its choices give, and the count that's shown. Small ones are compared

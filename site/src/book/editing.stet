@@ -3,11 +3,13 @@ import extra/undo
 import widgets/toasts
 import ../rules/animals { Animal, Row }
 import ../rules/charms { Spell }
+import ../rules/setting { ShownRows }
 import ./draft { Draft, Slot, max_side }
 import ./scrolling
 
-// All that a player can make on a screen. Only the open field has a row to start from.
-pub data Work { spell: Spell, start: Row = [] }
+// All that Undo covers. Only the open field has a row to start from, and only the setter's screen
+// has rows on show.
+pub data Work { spell: Spell, start: Row = [], shown: ShownRows = [[]] }
 
 pub type Edit =
   | write(Animal)
@@ -17,6 +19,7 @@ pub type Edit =
   | move_charm(from: Size, to: Size)
   | set_spell(Spell)
   | set_start(Row)
+  | set_shown(ShownRows)
   | set_work(Work)
   | undo
   | redo
@@ -24,13 +27,13 @@ pub type Edit =
 pub fn slot_id(slot: Slot) -> HtmlName { "charm-{slot.line}-{slot.side.name}" }
 
 // The work with its cursor, which Undo brings back too.
-data Sheet { draft: Draft, start: Row }
+data Sheet { draft: Draft, start: Row, shown: ShownRows }
 
 fn Sheet.new(work: Work) -> Sheet {
-  Sheet { draft: Draft.of(work.spell) else Draft.blank(), start: work.start }
+  Sheet { draft: Draft.of(work.spell) else Draft.blank(), start: work.start, shown: work.shown }
 }
 
-fn Sheet.work(self) -> Work { Work { spell: @draft.spell(), start: @start } }
+fn Sheet.work(self) -> Work { Work { spell: @draft.spell(), start: @start, shown: @shown } }
 
 // `kept` is the work as it's saved, or as the address has it. `on.change` hears each change that's
 // made here, and has to keep it.
@@ -41,6 +44,7 @@ pub helper editor(kept: Work, on.change: Work) {
   pub live draft = @sheet.draft
   pub live work = @sheet.work()
   pub live spell = @work.spell
+  pub live kept_work = Sheet(kept).work()
   pub live can_undo = @history.can_undo()
   pub live can_redo = @history.can_redo()
 
@@ -49,7 +53,12 @@ pub helper editor(kept: Work, on.change: Work) {
   task follow_kept {
     restart on kept
 
-    if Sheet(kept).work() != @work { @history.change(edit @sheet, it => it = Sheet(kept)) }
+    if @kept_work == @work { return }
+    var next = Sheet(kept)
+
+    // A change to the rows alone leaves the cursor where it is.
+    if @kept_work.spell == @spell { next.draft = @draft }
+    @history.record(replace(edit @sheet, next))
   }
 
   pub fn select(slot: Slot) { @sheet.draft.select(slot) }
@@ -72,8 +81,9 @@ pub helper editor(kept: Work, on.change: Work) {
       :add_charm => @sheet.draft.add_charm()
       :remove_charm(index) => @sheet.draft.remove_charm(index)
       :move_charm(from, to) => @sheet.draft.move_charm(from, to)
-      :set_spell(other) => @sheet = Sheet(Work { spell: other, start: @sheet.start })
+      :set_spell(other) => @sheet = Sheet(Work { ..@work, spell: other })
       :set_start(row) => @sheet.start = row
+      :set_shown(rows) => @sheet.shown = rows
       :set_work(other) => @sheet = Sheet(other)
       :undo => @history.undo(edit @sheet)
       :redo => @history.redo(edit @sheet)
@@ -82,7 +92,8 @@ pub helper editor(kept: Work, on.change: Work) {
     if change == :add_charm { Window.focus(slot_id(@draft.cursor)) }
 
     // A charm may be removed far from the cursor, and a jump would put another under the pointer.
-    if change is not :remove_charm(_) { scrolling.show_cursor(@draft) }
+    // The rows on show aren't in the book at all.
+    if change is not :remove_charm(_) | :set_shown(_) { scrolling.show_cursor(@draft) }
 
     // A step that only moved the cursor would throw away what Redo holds, for nothing.
     if @work == before.work() { return }

@@ -20,9 +20,8 @@ import ./words { Words }
 
 pub view SetterScreen() {
   live plan = saved.draft.plan
-  live kept = Work { spell: notation.parse(saved.draft.spell) else [] }
-  live book =
-    editor(@kept, on.change: saved.change_draft(it => it.spell = notation.write(value.spell)))
+  live kept = Work { spell: notation.parse(saved.draft.spell) else [], shown: @plan.shown }
+  live book = editor(@kept, on.change: keep(value))
   live trying = tryout(@plan, @book.spell)
   live start = @trying.starts[@trying.watched]
   live parade = Parade(@trying.reader.read_aloud(@book.spell), @start)
@@ -39,6 +38,15 @@ pub view SetterScreen() {
     restart on @book.spell, @plan
 
     @show.reset()
+  }
+
+  // Only the part that changed is saved, since another tab may just have changed the other.
+  fn keep(work: Work) {
+    was = @book.kept_work
+    saved.change_draft(it => {
+      if work.spell != was.spell { it.spell = notation.write(work.spell) }
+      if work.shown != was.shown { it.plan.shown = work.shown }
+    })
   }
 
   fn cast() {
@@ -69,10 +77,7 @@ pub view SetterScreen() {
     </div>
     <div class="yard">
       <section class="plan paper" aria-label="Rows and barn">
-        <RowsOnShow
-          rows={@plan.shown}
-          on.change={saved.change_draft(it => it.plan.shown = copy value)}
-        />
+        <RowsOnShow rows={@plan.shown} on.change={@book.apply(:set_shown(value))}/>
         <BarnForm/>
       </section>
       <Theater

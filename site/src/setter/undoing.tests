@@ -4,7 +4,7 @@ import ../friends/samples { copied_path, hens_first, path }
 import ../helpers { SilentSpeaker, book, write }
 import ../rules/challenges { Challenge }
 import ../speaker { Speaker }
-import ./filling { hens_first_draft, kinds, rows_on_show }
+import ./filling { draft, hens_first_draft, kinds, rows_on_show }
 
 with test_tabs, Speaker = SilentSpeaker {}
 
@@ -35,6 +35,31 @@ test "Undo brings back a removed row and its link, and leaves the title and the 
   expect book(tab) == ["duck, hen → hen, duck"]
   tab.click("Copy puzzle link")
   expect copied_path(tab) == path(Challenge { ..hens_first(4), title: "Hens left", par: 3 })
+}
+
+test "a hidden tab takes back another's edits one at a time, and they don't move its cursor" {
+  set_time_limit(120s)
+  (idle, busy) = (draft("dh-hd", "d"), open_tab("/puzzles/new"))
+  idle.hide()
+  for button in ["Add pig to the row", "Add a row", "Add cat to the row"] { busy.click(button) }
+  idle.show()
+  expect idle.attribute(css("#charm-0-make"), "aria-pressed") == "true"
+  for rows in ["duck, pig; nobody", "duck, pig", "duck"] {
+    idle.click("Undo")
+    expect rows_on_show(busy).join("; ") == rows and book(busy) == ["duck, hen → hen, duck"]
+  }
+}
+
+test "an edit to the spell or the rows doesn't overwrite a change to the other that's unheard" {
+  set_time_limit(120s)
+  (button, spell, row) = each(
+    ("Add pig to the row", "cat → rat", "pig"),
+    ("Add pig to the charm", "pig → nobody", "hen"),
+  )
+  tab = open_tab("/puzzles/new")
+  tab.store(:local, "puzzle_draft", `{"spell":"c-r","plan":{"shown":[["hen"]]}}`, is_heard: false)
+  tab.click(button)
+  expect book(tab) == [spell] and rows_on_show(tab) == [row]
 }
 
 type Step =
