@@ -133,6 +133,7 @@ These must always hold:
 - A link that has been sent goes on opening the same puzzle.
 - Opening one friend's puzzle never costs a player another.
 - Undo takes back the latest edit to the spell or the rows, and nothing else.
+- The screen says that a link was copied only while that's the link on offer.
 
 Decided here:
 
@@ -150,6 +151,8 @@ Decided here:
 - A win lists its puzzle if it's missing, as a new arrival. A puzzle that there's no room to save gets a
   warning, and is listed only in its own tab until a win or another visit saves it.
 - A friend's puzzle has no Next puzzle button.
+- After a copy, "Copied" is shown beside the button, and covers nothing. It goes when the link changes or
+  goes, or another is copied, and only a new copy brings it back. That's so in the open field too.
 - There's one draft, which every tab shows. After a reload, it has to be cast again to earn its link.
 - Undo and Redo cover the spell and the rows on show, one edit at a time, whichever tab made it. Adding
   or erasing an animal is an edit, and so is adding or removing a row. They leave the title, request,
@@ -242,6 +245,7 @@ The compiler also checks that only saved.stet and sound.stet use the browser's s
 - That Undo and Redo go through just the spells and rows that have been on screen, in the open field
   and in two tabs on the setter's screen.
 - That a copied link opens what was on screen, and that one that can't be read gets a warning.
+- That "Copied" is said only of the link on offer, and leaves the button and the verdict in sight.
 - That the ending is shown once all sixteen are solved, in any order, and never for a friend's puzzle.
 - That a set barn has the rows that its choices give, and the count that's shown. Small ones are compared
   with a second version of the rule.
@@ -269,9 +273,10 @@ The compiler also checks that only saved.stet and sound.stet use the browser's s
 | setter/ | The screen where a puzzle is set |
 | friends/ | Opening and copying a puzzle's link |
 | art/ | The drawings |
-| the top | The screens, saving, sound and the page tests |
+| the top | The screens, saving, sound, the button that copies a link, and the page tests |
 
 The page uses Stet's look, icons, sortable list, undo, dialogs, tabs, toasts, tooltips and shortcuts.
 It leaves extra/data_table, since the tests are buttons with pictures on them, in a fixed order, and
 there's nothing to sort or filter. The setter's long list of them is a loop with `row_height`. It leaves
 extra/panes, since the request and the book share their room by a rule, and there's no divider to drag.
+"Copied" isn't a toast, since a toast can cover its button, and stays after the link has changed.

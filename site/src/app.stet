@@ -2,9 +2,9 @@
 import router
 import widgets/toasts
 import widgets/tooltips
+import ./copier { BrowserCopier, Copier }
 import ./field/curiosities { Curiosity }
 import ./field/field_screen { FieldScreen }
-import ./friends/copier { BrowserCopier, Copier }
 import ./friends/friend_screen { FriendScreen }
 import ./masthead { Masthead }
 import ./puzzle_screen { PuzzleScreen }

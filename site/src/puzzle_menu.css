@@ -41,3 +41,7 @@ a span { flex: 1; font-size: 0.9rem }
 .friends a { flex: 1; height: auto; min-height: 2.4rem; padding-block: 0.2rem }
 .friends a span { overflow-wrap: anywhere; line-height: 1.2; white-space: pre-wrap }
 .friends small { flex: none; color: #75664f; font-size: 0.75rem }
+
+/* "Copied" comes before its button, which then stays under the pointer. */
+.friends li > :global(button) { order: 1 }
+.friends li > :global(.copied) { margin-inline: 0.4rem 0.2rem }

@@ -1,10 +1,10 @@
 // The open field: any spell, on any row, with any reader. All three are kept in the address.
-import browser
 import router
 import widgets/toasts
 import ../book/editing { Work, editor }
 import ../book/scrolling
 import ../book/spellbook { Spellbook }
+import ../copy_button { CopyButton }
 import ../rules/animals { Animal }
 import ../rules/notation
 import ../rules/parade { Parade }
@@ -15,6 +15,8 @@ import ../workshop { Workshop }
 import ./curiosities { Curiosity }
 import ./links
 import ./starting_row { StartingRow }
+
+const refusal = "This browser wouldn’t copy it. Share the page’s address instead."
 
 pub view FieldScreen(edit spell: Text, edit row: Text, edit reader: Reader) {
   live link = links.open(@spell, @row, router.query("reader"))
@@ -66,9 +68,16 @@ pub view FieldScreen(edit spell: Text, edit row: Text, edit reader: Reader) {
         on.cast={cast()}
       >
         <button class="ghost small" on.click={@book.apply(:set_spell([]))}>"Clear"</button>
-        <button class="ghost small" on.click={await copy_link(links.path(@book.work, @reader))}>
+        // The browser's own address can be behind the screen after many quick edits, so it isn't
+        // copied.
+        <CopyButton
+          class="ghost small"
+          path={links.path(@book.work, @reader)}
+          what="spell"
+          on.refuse={toasts.show(refusal, kind: :error)}
+        >
           "Copy link"
-        </button>
+        </CopyButton>
       </Spellbook>
     </div>
     <div class="yard">
@@ -87,13 +96,4 @@ pub view FieldScreen(edit spell: Text, edit row: Text, edit reader: Reader) {
       <StartingRow row={@book.work.start} on.change={@book.apply(:set_start(value))}/>
     </div>
   </Workshop>
-}
-
-// The browser's own address can be behind the screen after many quick edits, so it isn't copied.
-fn copy_link(path: Str) {
-  if await Clipboard.write("{window.location.origin}{path}") {
-    toasts.show("Copied a link to this spell.", kind: :success)
-  } else {
-    toasts.show("This browser wouldn’t copy it. Share the page’s address instead.", kind: :error)
-  }
 }

@@ -1,10 +1,10 @@
 import json
 import test_tabs { css, open_tab }
+import ../copier { Copier }
 import ../helpers { SilentSpeaker, book, status, write }
 import ../rules/challenge_codes
 import ../rules/challenges { Challenge }
 import ../speaker { Speaker }
-import ./copier { Copier }
 import ./samples {
   copied_path, from_friends, hens_first, hens_first_link, old_hens_first_link, path,
 }

@@ -8,7 +8,7 @@ import ./filling { add_barn, chosen_par, draft, hens_first_draft, test_count }
 
 with test_tabs, Speaker = SilentSpeaker {}
 
-fn verdict(tab: BrowserTab) -> Text { tab.texts(css("#verdict [role=status]")).join("") }
+fn verdict(tab: BrowserTab) -> Text { tab.texts(css("#verdict > [role=status]")).join("") }
 
 fn has_link(tab: BrowserTab) -> Bool { tab.count(css("button"), showing: "Copy puzzle link") > 0 }
 

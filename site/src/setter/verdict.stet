@@ -53,9 +53,11 @@ pub view Verdict(tryout: tryout) {
       {@status}
     </p>
     if @challenge is some(challenge) {
-      <CopyLink class="gold" challenge={challenge}>
-        <Icon name={icons.link}/>"Copy puzzle link"
-      </CopyLink>
+      <div class="offer">
+        <CopyLink class="gold" challenge={challenge}>
+          <Icon name={icons.link}/>"Copy puzzle link"
+        </CopyLink>
+      </div>
     }
   </section>
 }
