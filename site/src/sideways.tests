@@ -1,0 +1,61 @@
+// What a cast leaves in sight on a phone that's held sideways.
+import test_tabs { BrowserTab, css, open_blank_tab, wait }
+import ./helpers { SilentSpeaker, field, headline, write }
+import ./speaker { Speaker }
+
+with test_tabs, Speaker = SilentSpeaker {}
+
+const phones = [(844, 340), (844, 390), (667, 320)]
+
+fn open_phone(size: (Int, Int), address: Str) -> BrowserTab {
+  tab = open_blank_tab()
+  tab.add_touch_screen()
+  tab.resize(size.0, size.1)
+  tab.visit(address)
+  tab.set_frame_rate(4)
+  tab
+}
+
+// The bubble, the animals and any requested row are wholly in the window and on the stage, and
+// neither they nor the winner's banner cover one another.
+fn expect_stage_in_sight(tab: BrowserTab, size: (Int, Int)) {
+  stage = tab.bounding_box(css(".stage"))
+  (top, bottom) = (max(0.0, stage.y), min(F64(size.1), stage.y + stage.height))
+  parts = tab.bounding_boxes(css(".bubble, svg.field, .request, .victory"))
+  for index, part in parts {
+    expect part.y >= top and part.y + part.height <= bottom
+    expect part.x >= stage.x and part.x + part.width <= stage.x + stage.width
+    expect not parts[..index].any(other => other.overlaps(part))
+  }
+
+  // The animals haven't been shrunk to nothing to make room.
+  expect tab.bounding_box(css("svg.field")).height >= 90.0
+}
+
+test "a failed cast leaves the reader's words in sight, with the animals and the requested row" {
+  set_time_limit(120s)
+  size = each(phones)
+  tab = open_phone(size, "/puzzles/hens")
+  write(tab, "h-p")
+  tab.click("Cast the spell")
+  wait(5s)
+  expect headline(tab) == "Oh dear." and field(tab) == "pig, duck, 3 pigs"
+  expect tab.name_of(css(".request .lineup")) == "3 ducks, pig, duck"
+  expect_stage_in_sight(tab, size)
+}
+
+test "Pip's bubble is in sight from his first word to the explosion" {
+  set_time_limit(120s)
+  size = each(phones)
+  tab = open_phone(size, "/puzzles/moose")
+  write(tab, "m-ggg.g-dd")
+  tab.click("Cast the spell")
+  expect tab.is_visible("Pip reads charm 1")
+  while headline(tab) == "" {
+    expect_stage_in_sight(tab, size)
+    wait(2s)
+  }
+
+  expect headline(tab) == "Too many moose!"
+  expect_stage_in_sight(tab, size)
+}
