@@ -1,6 +1,9 @@
 // What a cast leaves in sight on a phone that's held sideways.
 import test_tabs { BrowserTab, css, open_blank_tab, wait }
+import ./friends/samples { path }
 import ./helpers { SilentSpeaker, field, headline, write }
+import ./rules/challenges { Challenge, challenge }
+import ./setter/filling { show_rows }
 import ./speaker { Speaker }
 
 with test_tabs, Speaker = SilentSpeaker {}
@@ -58,4 +61,41 @@ test "Pip's bubble is in sight from his first word to the explosion" {
 
   expect headline(tab) == "Too many moose!"
   expect_stage_in_sight(tab, size)
+}
+
+type Screen = puzzle | friend | setter | open_field
+
+// Between them, these have the widest banner, the longest requested row and the longest words.
+fn open_busiest(screen: Screen, size: (Int, Int)) -> BrowserTab {
+  sent = Challenge { ..challenge("pppppp-{"dhcr".repeat(6)}"), readers: [:wizard, :pip] }
+  (address, spell) = match screen {
+    :puzzle => (Text("/puzzles/hens"), "h-d")
+    :friend => (path(sent), "p-dhcr")
+    :setter => (Text("/puzzles/new"), "p-dhcr")
+    :open_field => (Text("/field?row=mmmm&reader=pip"), "gggg-gggg")
+  }
+
+  tab = open_phone(size, address)
+  if screen == :setter { show_rows(tab, "pppppp") }
+  write(tab, spell)
+  tab
+}
+
+test "on every screen, and wherever it was scrolled to, a cast leaves the whole stage in sight" {
+  set_time_limit(120s)
+  size = each(phones[..] + [(932, 430), (1096, 411)])
+  screen = each(Screen.all)
+  tab = open_busiest(screen, size)
+  for distance in [-5000.0, 5000.0] {
+    tab.scroll_by(css(".spellbook > header"), 0.0, distance)
+    tab.press("ctrl+enter")
+    while headline(tab) == "" {
+      expect_stage_in_sight(tab, size)
+      wait(2s)
+    }
+
+    wait(1s)
+    expect tab.count(css(".victory")) == if screen is :puzzle | :friend { 1 } else { 0 }
+    expect_stage_in_sight(tab, size)
+  }
 }
