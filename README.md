@@ -74,6 +74,9 @@ Decided here:
 - The request and the habits stay above the book, and scroll by themselves if five charms need the room.
 - In a smaller window, such as a phone's, a cast brings the stage into view, and the book doesn't
   follow the parade.
+- On a phone that's held sideways, which is a window at least 480 wide and under 448 tall, a cast leaves
+  the whole speech bubble, the animals and any requested row in sight to the end of the parade. The
+  winner's banner goes below them. The choice of reader, the chart and the verdict may need a scroll.
 
 A barn has every row that fits the puzzle's story, from one animal up to the longest. Wherever that
 depends on where an animal stands, the request says so.
@@ -242,6 +245,7 @@ The compiler also checks that only saved.stet and sound.stet use the browser's s
 - That the buttons, the keys and dragging make the right edit, and that the page fits a phone.
 - Which charms are in sight during a parade and after an edit, at 1366×650 and 1280×800, and that the
   stage stays still at those sizes and at 390×800.
+- That a cast leaves the whole stage in sight on every screen, at five sideways sizes down to 667×320.
 - That Undo and Redo go through just the spells and rows that have been on screen, in the open field
   and in two tabs on the setter's screen.
 - That a copied link opens what was on screen, and that one that can't be read gets a warning.

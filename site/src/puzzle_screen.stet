@@ -48,7 +48,7 @@ pub view PuzzleScreen(puzzle: AnyPuzzle, on.win) {
 
     // The stage goes last, so it wins if there isn't room for both.
     if scrolling.is_desk_pinned() { Window.scroll_into_view("verdict") }
-    Window.scroll_into_view("theater")
+    theater.bring_into_view()
   }
 
   <Workshop editor={@book} kinds={@kinds} on.cast={cast()}>

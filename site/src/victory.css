@@ -17,6 +17,11 @@
 p { display: grid; flex: 1; margin: 0; font-size: clamp(0.72rem, 2.4cqw, 0.85rem); line-height: 1.2 }
 b { color: white; font: 700 1.35em var(--font-heading) }
 
+/* Where stage.css fits the stage to a sideways phone, the banner has its own room, and hides nothing. */
+@media screen and (width >= 30rem) and (height < 28rem) {
+  .victory { position: static; margin-bottom: 0.3rem; padding-block: 0.2rem }
+}
+
 @media (prefers-reduced-motion: no-preference) {
   .victory { animation: rise 0.5s cubic-bezier(0.3, 1.4, 0.6, 1) }
 }

@@ -38,7 +38,7 @@ pub view FieldScreen(edit spell: Text, edit row: Text, edit reader: Reader) {
   fn cast() {
     @show.seek(0)
     @show.play()
-    Window.scroll_into_view("theater")
+    theater.bring_into_view()
   }
 
   fn load(curiosity: Curiosity) {

@@ -58,7 +58,7 @@ pub view SetterScreen() {
     @show.seek(0)
     @show.play()
     Window.scroll_into_view("verdict")
-    Window.scroll_into_view("theater")
+    theater.bring_into_view()
   }
 
   <Workshop editor={@book} kinds={Animal.all} on.cast={cast()}>

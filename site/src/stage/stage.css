@@ -3,6 +3,7 @@
   overflow: hidden;
   background: linear-gradient(var(--grass) 55%, #93c86b);
   container-type: inline-size;
+  scroll-margin: 0.5rem;
 }
 
 .sky {
@@ -103,6 +104,19 @@
 /* On a laptop, the field gives way so that the verdict fits under the theater. */
 @media (width >= 60rem) and (height < 56rem) {
   .field:has(+ .request) { max-height: max(9rem, 100dvh - 30.5rem) }
+}
+
+/* On a phone that's held sideways, the stage fits the window, and the field has the room that's left.
+   victory.css has this query too. */
+@media screen and (width >= 30rem) and (height < 28rem) {
+  .stage { display: flex; flex-direction: column; height: min(100svh - 1rem, 23rem) }
+  .sky { flex: none; height: auto; min-height: 5.5rem; padding: 0.3rem 0.6rem 0 }
+  .reader { width: 4.2rem; margin-bottom: -0.5rem }
+  .bubble { max-width: none; margin: 0; padding: 0.25rem 0.8rem }
+  .bubble::before { top: 1.6rem }
+  .bubble strong, .incantation { font-size: 1.05rem }
+  .field { flex: 1; min-height: 0; margin-block: 0.2rem }
+  .request { --token-size: 1.4rem; margin-bottom: 0.3rem; padding: 0.1rem 0.8rem }
 }
 
 @media (prefers-reduced-motion: no-preference) {

@@ -27,6 +27,7 @@ pub view Stage(
   live mood = if @move is none { @remark.mood } else { speech.Mood.calm }
 
   <div
+    id="stage"
     class="stage"
     class.casting={player.is_playing}
     data-mood={@mood.name}

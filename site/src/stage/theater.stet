@@ -9,6 +9,12 @@ import ./playback { player }
 import ./record { Record }
 import ./stage { Stage }
 
+// The stage goes last, so it wins in a window that's too short for the whole theater.
+pub fn bring_into_view() {
+  Window.scroll_into_view("theater")
+  Window.scroll_into_view("stage")
+}
+
 pub view Theater(
   parade: Parade,
   written: [Charm],
