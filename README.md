@@ -77,6 +77,7 @@ Decided here:
 - On a phone that's held sideways, which is a window at least 480 wide and under 448 tall, a cast leaves
   the whole speech bubble, the animals and any requested row in sight to the end of the parade. The
   winner's banner goes below them. The choice of reader, the chart and the verdict may need a scroll.
+- With forced colors, light or dark, whatever is chosen has the same colors as the rest, and a thick frame.
 
 A barn has every row that fits the puzzle's story, from one animal up to the longest. Wherever that
 depends on where an animal stands, the request says so.
@@ -246,6 +247,7 @@ The compiler also checks that only saved.stet and sound.stet use the browser's s
 - Which charms are in sight during a parade and after an edit, at 1366×650 and 1280×800, and that the
   stage stays still at those sizes and at 390×800.
 - That a cast leaves the whole stage in sight on every screen, at five sideways sizes down to 667×320.
+- That what's chosen is readable and stands out with forced colors, in Chromium's two emulated palettes.
 - That Undo and Redo go through just the spells and rows that have been on screen, in the open field
   and in two tabs on the setter's screen.
 - That a copied link opens what was on screen, and that one that can't be read gets a warning.
@@ -278,6 +280,8 @@ The compiler also checks that only saved.stet and sound.stet use the browser's s
 | friends/ | Opening and copying a puzzle's link |
 | art/ | The drawings |
 | the top | The screens, saving, sound, the button that copies a link, and the page tests |
+
+The scripts in test/ drive Chromium themselves, for what a page test can't do.
 
 The page uses Stet's look, icons, sortable list, undo, dialogs, tabs, toasts, tooltips and shortcuts.
 It leaves extra/data_table, since the tests are buttons with pictures on them, in a fixed order, and

@@ -87,3 +87,23 @@ dialog.scroll h2 { margin: 0; font: 700 1.5rem var(--font-heading) }
   .spellbook { order: 1 }
   .trials { order: 2 }
 }
+
+/* With forced colors, Stet's look exempts whatever is chosen, and gives it the text color for a
+   highlight, which clashes with our backgrounds. So here it's colored like the rest, and gets a frame. */
+@media (forced-colors: active) {
+  [aria-pressed="true"], [aria-selected="true"] {
+    position: relative;
+    forced-color-adjust: auto;
+    border-color: Highlight !important;
+    background: ButtonFace !important;
+    color: ButtonText !important;
+  }
+
+  :is([aria-pressed="true"], [aria-selected="true"])::before {
+    content: "";
+    position: absolute;
+    inset: 0;
+    border: 3px solid Highlight;
+    border-radius: 0.45rem;
+  }
+}

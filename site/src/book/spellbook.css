@@ -41,6 +41,10 @@ h2 { margin: 0 auto 0 0; font: 700 1.15rem var(--font-heading) }
 /* This is the caret. */
 .slot[aria-pressed="true"]::after { content: ""; flex: none; width: 2px; height: 1.6rem; background: var(--primary) }
 
+@media (forced-colors: active) {
+  .slot[aria-pressed="true"]::after { background: ButtonText }
+}
+
 .word { position: relative; display: flex; justify-content: flex-end }
 
 /* A badge has room of its own, behind its animal, which faces right. In a full side that room shrinks,
