@@ -160,7 +160,8 @@ Decided here:
 - There's one draft, which every tab shows. After a reload, it has to be cast again to earn its link.
 - Undo and Redo cover the spell and the rows on show, one edit at a time, whichever tab made it. Adding
   or erasing an animal is an edit, and so is adding or removing a row. They leave the title, request,
-  apprentices, barn and par alone.
+  apprentices, barn and par alone. A tab that the browser had put to sleep sees all the edits that it
+  missed as one, which Undo takes back and Redo restores together.
 
 **A link that's made by hand may be unwinnable,** since it has no spell to check. Its checksum catches
 accidents, and not forgery. Anyone who decodes a link can read its barn and the requested rows. A link
