@@ -4,7 +4,7 @@ import tasks
 import test_tabs { BoundingBox, BrowserTab, css, open_tab, wait }
 import ./copier { Copier }
 import ./friends/samples { copied_path, hens_first, hens_first_link, path }
-import ./helpers { SilentSpeaker }
+import ./helpers { RefusingCopier, SilentSpeaker }
 import ./rules/challenges { Challenge }
 import ./setter/filling { draft, hens_first_draft }
 import ./speaker { Speaker }
@@ -154,4 +154,12 @@ test "a link that changes while it's being copied isn't said to be" with Copier 
   tab.click("Copy puzzle link")
   wait(2s)
   expect says_copied(tab)
+}
+
+test "an open-field link that the browser won't copy gets a notice, and no dialog"
+    with Copier = RefusingCopier {} {
+  tab = open_tab("/field")
+  tab.click("Copy link")
+  expect tab.is_visible("This browser wouldn’t copy it. Share the page’s address instead.")
+  expect tab.count(css("dialog")) == 0 and not says_copied(tab)
 }

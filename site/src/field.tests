@@ -127,6 +127,12 @@ test "a link that was pasted with a full stop says why its book is blank" {
   expect warnings(tab) == ["This link’s spell couldn’t be opened, so the book is blank."]
 }
 
+test "a link that's cut short between charms opens as what's left, with no warning" {
+  tab = open_tab("/field?spell=gd-ddg")
+  expect book(tab) == ["goose, duck → 2 ducks, goose"] and field(tab) == "cat, duck"
+  expect headline(tab) == "All quiet." and warnings(tab) == []
+}
+
 // The letters of the animals that are drawn in the field.
 fn drawn_row(tab: BrowserTab) -> Text {
   List
@@ -192,6 +198,17 @@ test "borrowing a spell stops the parade, and can be undone" {
   expect field(tab) == "6 geese, duck" and book(tab).size == 2
   tab.click("Undo")
   expect book(tab) == ["duck → 2 ducks"]
+}
+
+test "an edit to the starting row stops the parade, and Clear leaves the row alone" {
+  tab = open_tab("/field?spell=d-dd&row=d")
+  tab.click("Cast the spell")
+  wait(2s)
+  tab.click("Add pig to the row")
+  wait(2s)
+  expect tab.is_visible("Step 0 of 119") and field(tab) == "duck, pig"
+  tab.click("Clear")
+  expect book(tab) == ["nobody → nobody"] and field(tab) == "duck, pig"
 }
 
 test "the book follows the address when that's changed from outside" {

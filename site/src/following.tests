@@ -1,7 +1,7 @@
 // What's in sight while a parade is followed, and while a spell is written.
 import random
 import test_tabs { BoundingBox, BrowserTab, css, open_blank_tab, wait }
-import ./helpers { SilentSpeaker, book, status }
+import ./helpers { SilentSpeaker, book, status, write }
 import ./rules/puzzles { Puzzle }
 import ./rules/solutions { solution }
 import ./speaker { Speaker }
@@ -167,6 +167,28 @@ test "the side that's being written is in sight, wherever the parade had got to"
 
     expect in_sight(tab, size, ".slot[aria-pressed=true]") == [1]
   }
+}
+
+test "an edit to the field's row brings the cursor into sight, and one to a setter's row doesn't" {
+  set_time_limit(120s)
+  size = (1366, 650)
+  (address, is_brought) = each(("/field", true), ("/puzzles/new", false))
+  tab = open_sized(size, address)
+  write(tab, twelve_charms())
+  tab.scroll_by(css(".pages"), 0.0, -2000.0)
+  expect in_sight(tab, size, ".slot[aria-pressed=true]") == []
+  tab.click("Add pig to the row")
+  expect (in_sight(tab, size, ".slot[aria-pressed=true]") == [1]) == is_brought
+}
+
+test "removing a charm leaves the book where it is, and Undo brings the cursor into sight" {
+  size = (1366, 650)
+  tab = open_sized(size, "/puzzles/reversal", about_face: twelve_charms())
+  tab.scroll_by(css(".pages"), 0.0, 2000.0)
+  tab.click("Remove charm 11")
+  expect in_sight(tab, size, ".slot[aria-pressed=true]") == []
+  tab.click("Undo")
+  expect in_sight(tab, size, ".slot[aria-pressed=true]") == [1]
 }
 
 test "a side that's half hidden comes into sight when it's chosen" {

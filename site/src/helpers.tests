@@ -1,5 +1,6 @@
 // Ways for a page test to read the page.
 import test_tabs { BrowserTab, css }
+import ./copier { Copier }
 import ./speaker { Speaker, Tone }
 
 // This keeps a test out of Chromium, which real sound would need.
@@ -8,6 +9,12 @@ pub data SilentSpeaker { has_voice: Bool = true }
 pub SilentSpeaker is Speaker {
   fn play(self, _tone: Tone) {}
   fn speak(self, _words: Str, _pitch: F64) -> Bool { @has_voice }
+}
+
+pub data RefusingCopier {}
+
+pub RefusingCopier is Copier {
+  fn write(self, _text: Str) -> Copier.write { :ok(false) }
 }
 
 pub fn field(tab: BrowserTab) -> Text {

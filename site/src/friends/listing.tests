@@ -1,7 +1,7 @@
 import json
 import test_tabs { css, open_tab }
 import ../copier { Copier }
-import ../helpers { SilentSpeaker, book, status, write }
+import ../helpers { RefusingCopier, SilentSpeaker, book, status, write }
 import ../rules/challenge_codes
 import ../rules/challenges { Challenge }
 import ../speaker { Speaker }
@@ -69,12 +69,6 @@ test "a puzzle's link can be copied again, from the puzzle and from the list" {
   expect copied_path(tab) == path(other)
 }
 
-data RefusingCopier {}
-
-RefusingCopier is Copier {
-  fn write(self, _text: Str) -> Copier.write { :ok(false) }
-}
-
 test "a link that the browser won't copy is shown" with Copier = RefusingCopier {} {
   tab = open_tab(path(hens_first(4)))
   tab.click("Copy puzzle link")
@@ -119,6 +113,21 @@ test "a list that an earlier version saved keeps its order, below the puzzles th
 
   for par in [1, 2, 5] { tab.visit(hens_first_link(par)) }
   expect from_friends(tab) == [5, 1, 3, 4, 2].map(par => "Hens first, 30 tests, par {par}")
+}
+
+test "a win on a puzzle from an earlier version's list neither moves it nor changes that list" {
+  [a, b, c] =
+    ["A", "B", "C"].map(title => Challenge { ..hens_first(4), title }) else panic("there are three")
+  old_list = "\{\"codes\":{json.encode([code(a), code(b)])}}"
+  tab = open_tab("/")
+  tab.store(:local, "from_friends", old_list)
+  tab.visit(path(c))
+  tab.visit(path(b))
+  write(tab, "dh-hd")
+  tab.click("Cast the spell")
+  expect from_friends(tab)
+    == ["C, 30 tests, par 1", "A, 30 tests, par 1", "B, 30 tests, par 1, gold rosette"]
+  expect tab.stored(:local, "from_friends") == old_list
 }
 
 test "a win lists its puzzle, if the saved list has lost it" {

@@ -1,7 +1,7 @@
 import random
 import test_tabs { BrowserTab, css, open_tab }
 import ../friends/samples { copied_path, hens_first, path }
-import ../helpers { SilentSpeaker, book, write }
+import ../helpers { SilentSpeaker, book, headline, write }
 import ../rules/challenges { Challenge }
 import ../speaker { Speaker }
 import ./filling { draft, hens_first_draft, kinds, rows_on_show }
@@ -35,6 +35,21 @@ test "Undo brings back a removed row and its link, and leaves the title and the 
   expect book(tab) == ["duck, hen → hen, duck"]
   tab.click("Copy puzzle link")
   expect copied_path(tab) == path(Challenge { ..hens_first(4), title: "Hens left", par: 3 })
+}
+
+test "Clear leaves the rows alone, and the tray writes in the last row once a new one is undone" {
+  set_time_limit(120s)
+  tab = hens_first_draft()
+  tab.click("Clear")
+  expect rows_on_show(tab) == ["duck, hen, duck, hen", "2 ducks, hen"]
+  expect tab.count(css(".request")) == 0 and headline(tab) == "Ready when you are."
+  tab.click("Undo")
+  expect book(tab) == ["duck, hen → hen, duck"]
+  expect tab.name_of(css(".request .lineup")) == "2 hens, 2 ducks"
+
+  for button in ["Add a row", "Undo", "Add pig to the row"] { tab.click(button) }
+  expect rows_on_show(tab) == ["duck, hen, duck, hen", "2 ducks, hen, pig"]
+  expect book(tab) == ["duck, hen → hen, duck"]
 }
 
 test "a hidden tab takes back another's edits one at a time, and they don't move its cursor" {
