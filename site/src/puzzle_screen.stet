@@ -1,6 +1,6 @@
 // One puzzle: its request, the spellbook, the parade and the tests.
 import ./best_spell { BestSpell }
-import ./book/editing { Work, editor }
+import ./book/editing { editor }
 import ./book/scrolling
 import ./book/spellbook { Spellbook }
 import ./brief { Brief }
@@ -19,8 +19,8 @@ import ./workshop { Workshop }
 pub view PuzzleScreen(puzzle: AnyPuzzle, on.win) {
   live kinds = puzzle.tray()
   live starter = notation.spell(puzzle.starter())
-  live kept = Work { spell: saved.current.spell(puzzle) }
-  live book = editor(@kept, on.change: saved.keep_spell(puzzle, value.spell))
+  live kept = saved.current.spell(puzzle)
+  live book = editor(@kept, on.change: keep())
   live exam = examiner(puzzle, @book.spell)
   live trial = @exam.trials[@exam.watched]
   live parade = Parade(@exam.reader.read_aloud(@book.spell), @trial.start)
@@ -31,6 +31,8 @@ pub view PuzzleScreen(puzzle: AnyPuzzle, on.win) {
 
     @show.reset()
   }
+
+  fn keep() { saved.keep_spell(puzzle, @book.spell) }
 
   fn cast() {
     @exam.judge_spell()
@@ -63,13 +65,11 @@ pub view PuzzleScreen(puzzle: AnyPuzzle, on.win) {
         on.cast={cast()}
       >
         view tools() {
-          <BestSpell puzzle={puzzle} on.choose={@book.apply(:set_spell(value))}/>
+          <BestSpell puzzle={puzzle} on.choose={@book.set_spell(value)}/>
         }
-        <button class="ghost small" on.click={@book.apply(:set_spell([]))}>"Clear"</button>
+        <button class="ghost small" on.click={@book.set_spell([])}>"Clear"</button>
         if not @starter.is_empty() {
-          <button class="ghost small" on.click={@book.apply(:set_spell(@starter))}>
-            "Start over"
-          </button>
+          <button class="ghost small" on.click={@book.set_spell(@starter)}>"Start over"</button>
         }
         if puzzle is :from_friend(challenge) {
           <CopyLink class="ghost small" challenge={challenge}>"Copy puzzle link"</CopyLink>

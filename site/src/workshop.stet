@@ -10,8 +10,12 @@ pub view Workshop(editor: editor, kinds: [Animal], on.cast, children: view()) {
 
   fn obey(order: Order) {
     match order {
-      :change(change) => editor.apply(change)
+      :write(animal) => editor.write(animal)
+      :erase => editor.erase()
       :move_cursor(by) => editor.move_cursor(by)
+      :add_charm => editor.add_charm()
+      :undo => editor.undo()
+      :redo => editor.redo()
       :cast => on.cast()
     }
   }

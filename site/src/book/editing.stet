@@ -3,101 +3,123 @@ import extra/undo
 import widgets/toasts
 import ../rules/animals { Animal, Row }
 import ../rules/charms { Spell }
-import ../rules/setting { ShownRows }
 import ./draft { Draft, Slot, max_side }
 import ./scrolling
 
-// All that Undo covers. Only the open field has a row to start from, and only the setter's screen
-// has rows on show.
-pub data Work { spell: Spell, start: Row = [], shown: ShownRows = [[]] }
+// All that Undo brings back: the spell with its cursor, and any rows that the screen lets
+// the player edit.
+data Work { draft: Draft, rows: List<Row> }
 
-pub type Edit =
-  | write(Animal)
-  | erase
-  | add_charm
-  | remove_charm(Size)
-  | move_charm(from: Size, to: Size)
-  | set_spell(Spell)
-  | set_start(Row)
-  | set_shown(ShownRows)
-  | set_work(Work)
-  | undo
-  | redo
+// The parts of the work that are no longer as they're kept.
+pub data Change { spell: Spell?, rows: List<Row>? }
 
 pub fn slot_id(slot: Slot) -> HtmlName { "charm-{slot.line}-{slot.side.name}" }
 
-// The work with its cursor, which Undo brings back too.
-data Sheet { draft: Draft, start: Row, shown: ShownRows }
+fn open(spell: Spell) -> Draft { Draft.of(spell) else Draft.blank() }
 
-fn Sheet.new(work: Work) -> Sheet {
-  Sheet { draft: Draft.of(work.spell) else Draft.blank(), start: work.start, shown: work.shown }
-}
+// `kept_spell` and `kept_rows` are the work as it's saved, or as the address has it. `on.change`
+// hears each change that's made here, and has to keep it.
+pub helper editor(kept_spell: Spell, kept_rows: List<Row> = [], on.change: Change) {
+  live kept = Work { draft: open(kept_spell), rows: kept_rows }
+  var work = @kept
+  var history = undo.History<Work>.new()
 
-fn Sheet.work(self) -> Work { Work { spell: @draft.spell(), start: @start, shown: @shown } }
-
-// `kept` is the work as it's saved, or as the address has it. `on.change` hears each change that's
-// made here, and has to keep it.
-pub helper editor(kept: Work, on.change: Work) {
-  var history = undo.History<Sheet>.new()
-  var sheet = Sheet(kept)
-
-  pub live draft = @sheet.draft
-  pub live work = @sheet.work()
-  pub live spell = @work.spell
-  pub live kept_work = Sheet(kept).work()
+  pub live draft = @work.draft
+  pub live spell = @draft.spell()
+  pub live rows = @work.rows
   pub live can_undo = @history.can_undo()
   pub live can_redo = @history.can_redo()
 
   // Another tab, a link or Back can change what's kept. That's a step to undo, like any other. It
   // isn't passed to `on.change`, since saving it again could overwrite that tab's next edit.
   task follow_kept {
-    restart on kept
+    restart on kept_spell, kept_rows
 
-    if @kept_work == @work { return }
-    var next = Sheet(kept)
+    if is_same_as(@kept) { return }
+    @history.record(@work)
+    @work.rows = kept_rows
 
     // A change to the rows alone leaves the cursor where it is.
-    if @kept_work.spell == @spell { next.draft = @draft }
-    @history.record(replace(edit @sheet, next))
+    if @kept.draft.spell() != @spell { @work.draft = @kept.draft }
   }
 
-  pub fn select(slot: Slot) { @sheet.draft.select(slot) }
+  pub fn select(slot: Slot) { @work.draft.select(slot) }
 
   pub fn move_cursor(by: Int) {
-    @sheet.draft.move_cursor(by)
-    Window.focus(slot_id(@draft.cursor))
-    scrolling.show_cursor(@draft)
+    @work.draft.move_cursor(by)
+    focus_cursor()
+    show_cursor()
   }
 
-  pub fn apply(change: Edit) {
-    if change is :write(_) and @draft.at_cursor().size == max_side {
+  pub fn write(animal: Animal) {
+    if @draft.at_cursor().size == max_side {
       toasts.show("Each side of a charm holds {max_side} animals at most.")
     }
 
-    before = @sheet
-    match change {
-      :write(animal) => @sheet.draft.write(animal)
-      :erase => @sheet.draft.erase()
-      :add_charm => @sheet.draft.add_charm()
-      :remove_charm(index) => @sheet.draft.remove_charm(index)
-      :move_charm(from, to) => @sheet.draft.move_charm(from, to)
-      :set_spell(other) => @sheet = Sheet(Work { ..@work, spell: other })
-      :set_start(row) => @sheet.start = row
-      :set_shown(rows) => @sheet.shown = rows
-      :set_work(other) => @sheet = Sheet(other)
-      :undo => @history.undo(edit @sheet)
-      :redo => @history.redo(edit @sheet)
-    }
+    make_edit(it => it.draft.write(animal))
+    show_cursor()
+  }
 
-    if change == :add_charm { Window.focus(slot_id(@draft.cursor)) }
+  pub fn erase() {
+    make_edit(it => it.draft.erase())
+    show_cursor()
+  }
 
-    // A charm may be removed far from the cursor, and a jump would put another under the pointer.
-    // The rows on show aren't in the book at all.
-    if change is not :remove_charm(_) | :set_shown(_) { scrolling.show_cursor(@draft) }
+  pub fn add_charm() {
+    make_edit(it => it.draft.add_charm())
+    focus_cursor()
+    show_cursor()
+  }
+
+  // A charm may be removed far from the cursor, and a jump would put another under the pointer.
+  pub fn remove_charm(index: Size) { make_edit(it => it.draft.remove_charm(index)) }
+
+  pub fn move_charm(from: Size, to: Size) {
+    make_edit(it => it.draft.move_charm(from, to))
+    show_cursor()
+  }
+
+  pub fn set_spell(spell: Spell) { set_spell_and_rows(spell, @rows) }
+
+  // The rows aren't in the book, so it stays where it is.
+  pub fn set_rows(rows: List<Row>) { make_edit(it => it.rows = rows) }
+
+  pub fn set_spell_and_rows(spell: Spell, rows: List<Row>) {
+    make_edit(it => it = Work { draft: open(spell), rows })
+    show_cursor()
+  }
+
+  pub fn undo() {
+    if @history.undo(edit @work) { report_change() }
+    show_cursor()
+  }
+
+  pub fn redo() {
+    if @history.redo(edit @work) { report_change() }
+    show_cursor()
+  }
+
+  pub fn show_cursor() { scrolling.show_cursor(@draft) }
+
+  fn focus_cursor() { Window.focus(slot_id(@draft.cursor)) }
+
+  fn make_edit(change: pure fn(edit Work)) {
+    before = @work
+    change(edit @work)
 
     // A step that only moved the cursor would throw away what Redo holds, for nothing.
-    if @work == before.work() { return }
-    if change is not :undo | :redo { @history.record(before) }
-    on.change(@work)
+    if is_same_as(before) { return }
+    @history.record(before)
+    report_change()
+  }
+
+  // The cursor doesn't count.
+  fn is_same_as(other: Work) -> Bool { other.draft.spell() == @spell and other.rows == @rows }
+
+  fn report_change() {
+    on.change(Change {
+      spell: if @spell != @kept.draft.spell() { @spell } else { none },
+      rows: if @rows != kept_rows { @rows } else { none },
+    })
   }
 }

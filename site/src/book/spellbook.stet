@@ -31,7 +31,7 @@ pub view Spellbook(
         aria-label="Undo"
         data-tip="Undo"
         disabled={not editor.can_undo}
-        on.click={editor.apply(:undo)}
+        on.click={editor.undo()}
       >
         <Icon name={icons.undo_2}/>
       </button>
@@ -40,7 +40,7 @@ pub view Spellbook(
         aria-label="Redo"
         data-tip="Redo"
         disabled={not editor.can_redo}
-        on.click={editor.apply(:redo)}
+        on.click={editor.redo()}
       >
         <Icon name={icons.redo_2}/>
       </button>
@@ -53,7 +53,7 @@ pub view Spellbook(
         name={line => "charm for {animals.describe(line.charm.find)}"}
         label="Charms"
         by_handle_only
-        on.move={editor.apply(:move_charm(value.from.index, value.to.index))}
+        on.move={editor.move_charm(value.from.index, value.to.index)}
       >
         view row(line) {
           if @lines.find_where(other => other.id == line.id) is some(index) {
@@ -70,7 +70,7 @@ pub view Spellbook(
       <button
         class="add ghost small"
         disabled={@lines.size == max_charms}
-        on.click={editor.apply(:add_charm)}
+        on.click={editor.add_charm()}
       >
         <Icon name={icons.plus}/>
         "Add a charm"
@@ -86,8 +86,8 @@ pub view Spellbook(
         kinds={kinds}
         place="the charm"
         can_erase={not editor.draft.at_cursor().is_empty()}
-        on.pick={editor.apply(:write(value))}
-        on.erase={editor.apply(:erase)}
+        on.pick={editor.write(value)}
+        on.erase={editor.erase()}
       />
       <div class="row">
         children()
@@ -125,7 +125,7 @@ view CharmLine(editor: editor, line: Line, index: Size, reader: Reader, is_due: 
     <button
       class="icon ghost small"
       aria-label="Remove charm {index + 1}"
-      on.click={editor.apply(:remove_charm(index))}
+      on.click={editor.remove_charm(index)}
     >
       <Icon name={icons.x}/>
     </button>
@@ -142,7 +142,7 @@ view SlotButton(editor: editor, line: Line, slot: Slot, reader: Reader) {
     aria-pressed={editor.draft.cursor == slot}
     on.click={
       editor.select(slot)
-      scrolling.show_cursor(editor.draft)
+      editor.show_cursor()
     }
     on.focus={editor.select(slot)}
   >

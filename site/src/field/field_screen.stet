@@ -1,11 +1,11 @@
 // The open field: any spell, on any row, with any reader. All three are kept in the address.
 import router
 import widgets/toasts
-import ../book/editing { Work, editor }
+import ../book/editing { editor }
 import ../book/scrolling
 import ../book/spellbook { Spellbook }
 import ../copy_button { CopyButton }
-import ../rules/animals { Animal }
+import ../rules/animals { Animal, Row }
 import ../rules/notation
 import ../rules/parade { Parade }
 import ../rules/readers { Reader }
@@ -20,19 +20,21 @@ const refusal = "This browser wouldn’t copy it. Share the page’s address ins
 
 pub view FieldScreen(edit spell: Text, edit row: Text, edit reader: Reader) {
   live link = links.open(@spell, @row, router.query("reader"))
-  live book = editor(@link.work, on.change: keep(value))
-  live parade = Parade(@reader.read_aloud(@book.spell), @book.work.start)
+  live book = editor(@link.spell, kept_rows: [@link.start], on.change: keep())
+  live start = @book.rows[0]
+  live parade = Parade(@reader.read_aloud(@book.spell), @start)
   live show = player(@parade, on.read: scrolling.show_reading(@book.draft, value))
 
   task rewind {
-    restart on @book.work, @reader
+    restart on @book.spell, @start, @reader
 
     @show.reset()
   }
 
-  fn keep(work: Work) {
-    @spell = notation.write(work.spell)
-    @row = animals.letters(work.start)
+  // Both are written, whichever changed, so that an edit mends a link that couldn't all be read.
+  fn keep() {
+    @spell = notation.write(@book.spell)
+    @row = animals.letters(@start)
   }
 
   fn cast() {
@@ -41,9 +43,14 @@ pub view FieldScreen(edit spell: Text, edit row: Text, edit reader: Reader) {
     theater.bring_into_view()
   }
 
+  // Unlike an edit to a setter's rows, this brings the cursor into sight.
+  fn set_start(start: Row) {
+    @book.set_rows([start])
+    @book.show_cursor()
+  }
+
   fn load(curiosity: Curiosity) {
-    work = Work { spell: notation.spell(curiosity.spell), start: animals.row(curiosity.start) }
-    @book.apply(:set_work(work))
+    @book.set_spell_and_rows(notation.spell(curiosity.spell), [animals.row(curiosity.start)])
   }
 
   <Workshop editor={@book} kinds={Animal.all} on.cast={cast()}>
@@ -67,12 +74,12 @@ pub view FieldScreen(edit spell: Text, edit row: Text, edit reader: Reader) {
         due={@parade.moves.get(@show.step)?.charm}
         on.cast={cast()}
       >
-        <button class="ghost small" on.click={@book.apply(:set_spell([]))}>"Clear"</button>
+        <button class="ghost small" on.click={@book.set_spell([])}>"Clear"</button>
         // The browser's own address can be behind the screen after many quick edits, so it isn't
         // copied.
         <CopyButton
           class="ghost small"
-          path={links.path(@book.work, @reader)}
+          path={links.path(@book.spell, @start, @reader)}
           what="spell"
           on.refuse={toasts.show(refusal, kind: :error)}
         >
@@ -93,7 +100,7 @@ pub view FieldScreen(edit spell: Text, edit row: Text, edit reader: Reader) {
           @show.seek(0)
         }
       />
-      <StartingRow row={@book.work.start} on.change={@book.apply(:set_start(value))}/>
+      <StartingRow row={@start} on.change={set_start(value)}/>
     </div>
   </Workshop>
 }

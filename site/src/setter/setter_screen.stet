@@ -1,5 +1,5 @@
 // Where a player sets a puzzle for a friend.
-import ../book/editing { Work, editor }
+import ../book/editing { Change, editor }
 import ../book/scrolling
 import ../book/spellbook { Spellbook }
 import ../rules/animals { Animal }
@@ -20,8 +20,8 @@ import ./words { Words }
 
 pub view SetterScreen() {
   live plan = saved.draft.plan
-  live kept = Work { spell: notation.parse(saved.draft.spell) else [], shown: @plan.shown }
-  live book = editor(@kept, on.change: keep(value))
+  live kept = notation.parse(saved.draft.spell) else []
+  live book = editor(@kept, kept_rows: @plan.shown, on.change: keep(value))
   live trying = tryout(@plan, @book.spell)
   live start = @trying.starts[@trying.watched]
   live parade = Parade(@trying.reader.read_aloud(@book.spell), @start)
@@ -41,11 +41,10 @@ pub view SetterScreen() {
   }
 
   // Only the part that changed is saved, since another tab may just have changed the other.
-  fn keep(work: Work) {
-    was = @book.kept_work
+  fn keep(change: Change) {
     saved.change_draft(it => {
-      if work.spell != was.spell { it.spell = notation.write(work.spell) }
-      if work.shown != was.shown { it.plan.shown = work.shown }
+      if change.spell is some(spell) { it.spell = notation.write(spell) }
+      if change.rows is some(rows) { it.plan.shown = rows }
     })
   }
 
@@ -72,12 +71,12 @@ pub view SetterScreen() {
         due={@parade.moves.get(@show.step)?.charm}
         on.cast={cast()}
       >
-        <button class="ghost small" on.click={@book.apply(:set_spell([]))}>"Clear"</button>
+        <button class="ghost small" on.click={@book.set_spell([])}>"Clear"</button>
       </Spellbook>
     </div>
     <div class="yard">
       <section class="plan paper" aria-label="Rows and barn">
-        <RowsOnShow rows={@plan.shown} on.change={@book.apply(:set_shown(value))}/>
+        <RowsOnShow rows={@plan.shown} on.change={@book.set_rows(value)}/>
         <BarnForm/>
       </section>
       <Theater

@@ -15,7 +15,7 @@ pub view RowsOnShow(rows: ShownRows, on.change: ShownRows) {
 
   // The row that the tray writes in. The chosen one may have been removed, in any tab.
   live at = min(@chosen, rows.size - 1)
-  live commands = keys.commands(Animal.all).filter(it => it.id is :change(:write(_) | :erase))
+  live commands = keys.commands(Animal.all).filter(it => it.id is :write(_) | :erase)
 
   fn set_row(row: Row) {
     var changed: List<Row> = rows
@@ -50,7 +50,7 @@ pub view RowsOnShow(rows: ShownRows, on.change: ShownRows) {
     on.keydown={
       order = @listener.press(event, @commands) else return
       event.stop_propagation()
-      if order is :change(:write(animal)) { write(animal) } else { erase() }
+      if order is :write(animal) { write(animal) } else { erase() }
     }
   >
     <header>
