@@ -18,7 +18,7 @@ pub view Spellbook(
   due: Size?,
   on.cast,
   children: view(),
-  tools: view() = view() {},
+  tools: view(),
 ) {
   live lines = editor.draft.lines
 
