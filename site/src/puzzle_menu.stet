@@ -3,6 +3,7 @@ import icons { Icon }
 import widgets/dialog
 import ./art/people { Portrait }
 import ./art/prizes { Prize }
+import ./friends/listing
 import ./friends/sharing { CopyLink }
 import ./rules/challenge_codes
 import ./rules/puzzles { Chapter, Puzzle }
@@ -40,7 +41,7 @@ pub view PuzzleMenu() {
 }
 
 view FriendList(on.leave) {
-  live challenges = saved.arrivals.challenges()
+  live challenges = listing.arrivals.challenges()
 
   if not @challenges.is_empty() {
     <section class="friends">

@@ -3,7 +3,7 @@ import ../masthead { Masthead }
 import ../puzzle_screen { PuzzleScreen }
 import ../rules/challenge_codes
 import ../rules/challenges { Challenge }
-import ../saved
+import ./listing
 
 pub view FriendScreen(code: Text) {
   live opened = challenge_codes.open(code)
@@ -25,9 +25,9 @@ pub view FriendScreen(code: Text) {
 }
 
 view SentPuzzle(challenge: Challenge) {
-  live arrival = saved.arrival(challenge)
+  live entry = listing.entry(challenge)
 
-  task arrive { @arrival.list_if_missing() }
+  task arrive { @entry.list_if_missing() }
 
-  <PuzzleScreen puzzle={:from_friend(challenge)} on.win={@arrival.list_if_missing()}/>
+  <PuzzleScreen puzzle={:from_friend(challenge)} on.win={@entry.list_if_missing()}/>
 }

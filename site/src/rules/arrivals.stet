@@ -9,6 +9,26 @@ pub data OldArrivals is Json { codes: List<Text> = [] }
 
 pub data Arrivals { turns: Map<Text, Int> = Map() }
 
+// What a browser has saved: the old list, and each later puzzle's turn, or none if that's damaged.
+pub fn Arrivals.from_saved(old_list: OldArrivals, saved_turns: Map<Text, u32?>) -> Arrivals {
+  var turns = Map<Text, Int>()
+
+  // New turns count up from 1. So the old list counts down from 0, which keeps it in its order and
+  // below them all, with no need to save it again.
+  for index, code in old_list.codes { turns[code] = -index }
+
+  // A puzzle whose turn is damaged loses only its place, and goes level with the old list's top.
+  for code, turn in saved_turns { turns[code] = turn else 0 }
+
+  Arrivals { turns }
+}
+
+// Puzzles that there was no room to save go above the rest, as if they had just come in this order.
+pub fn Arrivals.with_unsaved(take self, codes: [Text]) -> Arrivals {
+  for code in codes { _ = @add(code) }
+  self
+}
+
 // A puzzle that has come before keeps its turn. Returns the puzzle's turn.
 pub fn Arrivals.add(edit self, code: Str) -> Int {
   claim @turns.get(code) == result
