@@ -1,13 +1,12 @@
 import test_tabs { css, open_tab }
-import ./helpers { book, write }
+import ./helpers { book, cast }
 
 with test_tabs
 
 test "the busiest puzzle fits a small phone" {
   tab = open_tab("/puzzles/reversal")
   tab.resize(340, 700)
-  write(tab, "dhgm-cccc")
-  tab.click("Cast the spell")
+  cast(tab, "dhgm-cccc")
   expect not tab.overflows_horizontally(css("html"))
   expect not tab.overflows_horizontally(css("#charm-0-find"))
 }

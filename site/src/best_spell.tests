@@ -1,14 +1,9 @@
 import random
 import test_tabs { BrowserTab, css, open_tab, wait }
-import ./helpers { SilentSpeaker, book, status, write }
+import ./helpers { SilentSpeaker, book, cast, status, write }
 import ./speaker { Speaker }
 
 with test_tabs, Speaker = SilentSpeaker {}
-
-fn cast(tab: BrowserTab, spell: Str) {
-  write(tab, spell)
-  tab.click("Cast the spell")
-}
 
 // The size that's given for the best spell, or none if there isn't one on offer.
 fn offer(tab: BrowserTab) -> Text? {

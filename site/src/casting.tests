@@ -1,5 +1,5 @@
 import test_tabs { css, open_tab, wait }
-import ./helpers { SilentSpeaker, book, field, headline, marks, status, trial_rows, write }
+import ./helpers { SilentSpeaker, book, cast, field, headline, marks, status, trial_rows, write }
 import ./speaker { Speaker }
 
 with test_tabs, Speaker = SilentSpeaker {}
@@ -18,8 +18,7 @@ test "the tests show their rows, and have no marks until the spell is cast" {
 
 test "casting puts the first failing row on stage" {
   tab = open_tab("/puzzles/ducks")
-  write(tab, "ddd-d.dd-d.pdp-")
-  tab.click("Cast the spell")
+  cast(tab, "ddd-d.dd-d.pdp-")
   expect status(tab) == "Not yet. The spell goes wrong on row 4."
   expect marks(tab, 3) == ["The wizard passes"] and marks(tab, 4) == ["The wizard fails"]
   expect field(tab) == "pig, duck, pig, 2 ducks"
@@ -30,8 +29,7 @@ test "casting puts the first failing row on stage" {
 
 test "a spell that only fits the examples is caught by a row from the barn, which then stays out" {
   tab = open_tab("/puzzles/hens")
-  write(tab, "pp-.h-d")
-  tab.click("Cast the spell")
+  cast(tab, "pp-.h-d")
   expect status(tab) == "Not yet. The spell goes wrong on a row from the barn."
   expect trial_rows(tab, 5) == ["2 pigs", "2 pigs"] and field(tab) == "2 pigs"
   expect tab.attribute(css(".request .lineup"), "aria-label") == "2 pigs"
@@ -44,8 +42,7 @@ test "a spell that only fits the examples is caught by a row from the barn, whic
 
 test "a spell that fails only on the very last row wins nothing" {
   tab = open_tab("/puzzles/hens")
-  write(tab, "pppp-.h-d")
-  tab.click("Cast the spell")
+  cast(tab, "pppp-.h-d")
   expect status(tab) == "Not yet. The spell goes wrong on a row from the barn."
   expect trial_rows(tab, 5) == ["4 pigs", "4 pigs"] and marks(tab, 5) == ["The wizard fails"]
   tab.click("Skip to the end")
@@ -64,8 +61,7 @@ test "a spell that suits the wizard has to survive the apprentice too" {
 
 test "a spell that suits only the apprentice doesn't pass" {
   tab = open_tab("/puzzles/eggs")
-  write(tab, "h-d.g-")
-  tab.click("Cast the spell")
+  cast(tab, "h-d.g-")
   expect marks(tab, 1) == ["The wizard fails", "Bram passes"]
   expect status(tab) == "Not yet. The spell goes wrong on row 1."
 }
@@ -96,8 +92,7 @@ test "casting keeps a failing row on stage, but leaves a passing one for the fir
 
 test "an edit takes the verdict away" {
   tab = open_tab("/puzzles/hens")
-  write(tab, "h-d")
-  tab.click("Cast the spell")
+  cast(tab, "h-d")
   expect marks(tab, 1) == ["The wizard passes"]
   tab.press("d")
   expect marks(tab, 1) == [] and status(tab).starts_with("The spell has to work")

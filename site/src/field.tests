@@ -1,6 +1,6 @@
 import test_tabs { BrowserTab, css, open_tab, wait }
 import ./field/curiosities { Curiosity }
-import ./helpers { SilentSpeaker, book, field, headline, write }
+import ./helpers { SilentSpeaker, book, cast, field, headline, write }
 import ./rules/animals { describe, row }
 import ./speaker { Speaker }
 
@@ -91,8 +91,7 @@ test "the field's spell is kept only in its address" {
   write(tab, "p-")
   before = tab.stored(:local, "progress")
   tab.click("Open field")
-  write(tab, "h-d")
-  tab.click("Cast the spell")
+  cast(tab, "h-d")
   wait(1s)
   expect tab.address() == "/field?spell=h-d"
   expect before is not none and tab.stored(:local, "progress") == before

@@ -1,5 +1,5 @@
 import test_tabs { open_tab, wait }
-import ./helpers { SilentSpeaker, headline, write }
+import ./helpers { SilentSpeaker, cast, headline, write }
 import ./speaker { Speaker }
 
 test "an apprentice is heard to say the wrong words" with test_tabs, Speaker = SilentSpeaker {} {
@@ -21,8 +21,7 @@ test "a browser with no voice says so"
 test "each step makes a noise, until they're turned off"
     with test_tabs, Speaker = SilentSpeaker {} {
   tab = open_tab("/puzzles/hens")
-  write(tab, "h-p")
-  tab.click("Cast the spell")
+  cast(tab, "h-p")
   wait(5s)
   expect Speaker.play.calls.size == 3
 

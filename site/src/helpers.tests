@@ -1,4 +1,4 @@
-// Ways for a page test to read the page.
+// Ways for a page test to work the page, and to read it.
 import test_tabs { BrowserTab, css }
 import ./copier { Copier }
 import ./speaker { Speaker, Tone }
@@ -49,6 +49,19 @@ pub fn write(tab: BrowserTab, spell: Str) {
     })
   }
 }
+
+pub fn cast(tab: BrowserTab, spell: Str) {
+  write(tab, spell)
+  tab.click("Cast the spell")
+}
+
+// The banner waits for the end of the parade.
+pub fn cast_to_the_end(tab: BrowserTab, spell: Str) {
+  cast(tab, spell)
+  tab.click("Skip to the end")
+}
+
+pub fn banner(tab: BrowserTab) -> List<Text> { tab.texts(css(".victory p > *")) }
 
 pub fn status(tab: BrowserTab) -> Text { tab.texts(css(".trials [role=status]")).join("") }
 

@@ -1,7 +1,7 @@
 // What a cast leaves in sight on a phone that's held sideways.
 import test_tabs { BrowserTab, css, open_blank_tab, wait }
 import ./friends/samples { path }
-import ./helpers { SilentSpeaker, field, headline, write }
+import ./helpers { SilentSpeaker, cast, field, headline, write }
 import ./rules/challenges { Challenge, challenge }
 import ./setter/filling { show_rows }
 import ./speaker { Speaker }
@@ -39,8 +39,7 @@ test "a failed cast leaves the reader's words in sight, with the animals and the
   set_time_limit(120s)
   size = each(phones)
   tab = open_phone(size, "/puzzles/hens")
-  write(tab, "h-p")
-  tab.click("Cast the spell")
+  cast(tab, "h-p")
   wait(5s)
   expect headline(tab) == "Oh dear." and field(tab) == "pig, duck, 3 pigs"
   expect tab.name_of(css(".request .lineup")) == "3 ducks, pig, duck"
@@ -51,8 +50,7 @@ test "Pip's bubble is in sight from his first word to the explosion" {
   set_time_limit(120s)
   size = each(phones)
   tab = open_phone(size, "/puzzles/moose")
-  write(tab, "m-ggg.g-dd")
-  tab.click("Cast the spell")
+  cast(tab, "m-ggg.g-dd")
   expect tab.is_visible("Pip reads charm 1")
   while headline(tab) == "" {
     expect_stage_in_sight(tab, size)

@@ -1,6 +1,6 @@
 import random
 import test_tabs { BrowserTab, css, open_tab, wait }
-import ./helpers { SilentSpeaker, book, field, status, write }
+import ./helpers { SilentSpeaker, book, cast, field, status, write }
 import ./speaker { Speaker }
 
 with test_tabs, Speaker = SilentSpeaker {}
@@ -19,8 +19,7 @@ test "a key in a tab that was left open doesn't wipe out the spell that another 
 
 test "another tab's edit rewinds the parade and takes the verdict away" {
   (first, second) = (open_tab("/puzzles/hens"), open_tab("/puzzles/hens"))
-  write(first, "h-d")
-  first.click("Cast the spell")
+  cast(first, "h-d")
   wait(1100ms)
   second.press("h")
   wait(5s)
@@ -32,8 +31,7 @@ test "another tab's work on another puzzle leaves the cursor and Redo alone" {
   (first, second) = (open_tab("/puzzles/hens"), open_tab("/puzzles/ducks"))
   write(first, "h-dp")
   first.click("Undo")
-  write(second, "dd-d")
-  second.click("Cast the spell")
+  cast(second, "dd-d")
   expect first.is_enabled("Redo")
   first.press("h")
   expect book(first) == ["hen → duck, hen"]

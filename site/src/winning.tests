@@ -1,18 +1,10 @@
 import test_tabs { BrowserTab, css, open_tab, wait }
-import ./helpers { SilentSpeaker, book, status, write }
+import ./helpers { SilentSpeaker, banner, book, cast, cast_to_the_end, status, write }
 import ./rules/puzzles { Puzzle }
 import ./rules/solutions { solution }
 import ./speaker { Speaker }
 
 with test_tabs, Speaker = SilentSpeaker {}
-
-fn cast(tab: BrowserTab, spell: Str) {
-  write(tab, spell)
-  tab.click("Cast the spell")
-  tab.click("Skip to the end")
-}
-
-fn banner(tab: BrowserTab) -> List<Text> { tab.texts(css(".victory p > *")) }
 
 fn tally(tab: BrowserTab) -> Text { tab.texts(css(".tally")).join("") }
 
@@ -37,7 +29,7 @@ test "the whole game can be played through, from one puzzle to the next" {
   tab = open_tab("/")
   for puzzle in Puzzle.all {
     expect tab.texts(css("h1")) == [puzzle.title]
-    cast(tab, solution(puzzle))
+    cast_to_the_end(tab, solution(puzzle))
     whoever = if puzzle.number() > 6 { ", whoever read the spell" } else { "" }
     expect status(tab) == "All {test_count(puzzle)} rows came out right{whoever}."
     expect tally(tab) == "{puzzle.number()}/16"
@@ -52,32 +44,32 @@ test "the whole game can be played through, from one puzzle to the next" {
 
 test "a failed spell wins nothing" {
   tab = open_tab("/")
-  cast(tab, "pp-.h-d")
+  cast_to_the_end(tab, "pp-.h-d")
   expect banner(tab) == [] and tally(tab) == "0/16"
 }
 
 test "a long spell wins blue, a short one gold, and blank charms don't count" {
   tab = open_tab("/")
-  cast(tab, "hh-dd.h-d")
+  cast_to_the_end(tab, "hh-dd.h-d")
   expect banner(tab) == ["The spell holds!", "2 charms. Do it in 1 for a gold rosette."]
   expect tab.count(css(".victory [aria-label='blue rosette']")) == 1
-  cast(tab, "h-d.-p")
+  cast_to_the_end(tab, "h-d.-p")
   expect banner(tab) == ["The spell holds!", "1 charm. That’s as short as the wizard’s own."]
 
-  cast(tab, "hh-dd.h-d")
+  cast_to_the_end(tab, "hh-dd.h-d")
   tab.click("Puzzles")
   expect tab.count(css("dialog a[href$=hens] [aria-label='gold rosette']")) == 1
 }
 
 test "a first win in par is as short as the wizard's own" {
   tab = open_tab("/")
-  cast(tab, "h-d")
+  cast_to_the_end(tab, "h-d")
   expect banner(tab) == ["The spell holds!", "1 charm. That’s as short as the wizard’s own."]
 }
 
 test "a spell that's shorter than the wizard's wins gold, and is told so" {
   tab = open_tab("/puzzles/leader")
-  cast(tab, "gdh-gd.gd-dg.g-.hd-h")
+  cast_to_the_end(tab, "gdh-gd.gd-dg.g-.hd-h")
   expect status(tab) == "All 127 rows came out right, whoever read the spell."
   expect banner(tab) == ["The spell holds!", "4 charms. That beats the wizard’s 5!"]
   expect tab.count(css(".victory [aria-label='gold rosette']")) == 1
@@ -85,8 +77,7 @@ test "a spell that's shorter than the wizard's wins gold, and is told so" {
 
 test "the banner waits for the parade, but leaving early doesn't lose the win" {
   tab = open_tab("/")
-  write(tab, "h-d")
-  tab.click("Cast the spell")
+  cast(tab, "h-d")
   tab.click("Pause")
   expect banner(tab) == []
   tab.visit("/")
@@ -135,9 +126,8 @@ test "when two tabs edit one puzzle, each edit builds on the one before" {
 
 test "a tab that was open already can't spoil another's gold" {
   (first, second) = (open_tab("/puzzles/hens"), open_tab("/puzzles/hens"))
-  cast(first, "h-d")
-  write(second, "hh-dd.h-d")
-  second.click("Cast the spell")
+  cast_to_the_end(first, "h-d")
+  cast(second, "hh-dd.h-d")
   expect status(second) == "All 121 rows came out right."
   second.click("Clear")
   first.reload()
@@ -170,7 +160,7 @@ test "a game that the first version saved still opens, with all its rosettes" {
 
 test "winning the last puzzle first leads back to the others" {
   tab = open_tab("/puzzles/reversal")
-  cast(tab, solution(:reversal))
+  cast_to_the_end(tab, solution(:reversal))
   expect banner(tab)[0] == "The spell holds!" and tally(tab) == "1/16"
   tab.click("Next puzzle")
   expect tab.texts(css("h1")) == ["No more hens"]
@@ -187,7 +177,7 @@ fn open_late_game(puzzle: Puzzle, also_left: [Puzzle]) -> BrowserTab {
 
 test "a player who leaves the first puzzle until last is told that the game is won" {
   tab = open_late_game(:hens, [])
-  cast(tab, "h-d")
+  cast_to_the_end(tab, "h-d")
   expect tally(tab) == "16/16" and banner(tab)[0] == "Best in show! Every puzzle is solved."
 }
 
@@ -196,10 +186,10 @@ test "whichever puzzle is left until last, the ending comes with it and not befo
   last = each(Puzzle.all)
   before = last.next() else Puzzle.all[0]
   tab = open_late_game(before, [last])
-  cast(tab, solution(before))
+  cast_to_the_end(tab, solution(before))
   expect tally(tab) == "15/16" and banner(tab)[0] == "The spell holds!"
   tab.click("Too Many Ducks")
-  cast(tab, solution(last))
+  cast_to_the_end(tab, solution(last))
   expect tally(tab) == "16/16" and banner(tab)[0] == "Best in show! Every puzzle is solved."
 }
 
@@ -207,7 +197,7 @@ test "damaged storage gives a fresh game" {
   tab = open_tab("/")
   tab.store(:local, "progress", "[not json")
   tab.reload()
-  cast(tab, "h-d")
+  cast_to_the_end(tab, "h-d")
   expect status(tab) == "All 121 rows came out right." and tally(tab) == "1/16"
 }
 

@@ -1,7 +1,7 @@
 import json
 import test_tabs { css, open_tab }
 import ../copier { Copier }
-import ../helpers { RefusingCopier, SilentSpeaker, book, status, write }
+import ../helpers { RefusingCopier, SilentSpeaker, book, cast, status }
 import ../rules/challenge_codes
 import ../rules/challenges { Challenge }
 import ../speaker { Speaker }
@@ -15,8 +15,7 @@ test "puzzles are listed once each, latest arrival first, and share nothing unde
   tab = open_tab("/")
   expect from_friends(tab) == []
   tab.visit(path(hens_first(4)))
-  write(tab, "dh-hd")
-  tab.click("Cast the spell")
+  cast(tab, "dh-hd")
 
   tab.visit(path(hens_first(5)))
   expect book(tab) == ["nobody → nobody"] and tab.count(css("#best-size")) == 0
@@ -30,8 +29,7 @@ test "puzzles are listed once each, latest arrival first, and share nothing unde
 
 test "another par makes another puzzle, and the list tells them apart" {
   tab = open_tab(old_hens_first_link)
-  write(tab, "dh-hd")
-  tab.click("Cast the spell")
+  cast(tab, "dh-hd")
   expect tab.texts(css("#best-size")) == ["1 charm"]
 
   tab.visit(hens_first_link(2))
@@ -43,8 +41,7 @@ test "another par makes another puzzle, and the list tells them apart" {
 test "going from one friend's puzzle to another takes no spell, verdict or Undo along" {
   tab = open_tab(path(hens_first(4)))
   tab.visit(path(hens_first(5)))
-  write(tab, "dh-hd")
-  tab.click("Cast the spell")
+  cast(tab, "dh-hd")
   tab.click("Puzzles")
   tab.click(css(".friends li:nth-child(2) a"))
   expect status(tab) == "The spell has to work on these 2 rows, and on 28 more in the barn."
@@ -123,8 +120,7 @@ test "a win on a puzzle from an earlier version's list neither moves it nor chan
   tab.store(:local, "from_friends", old_list)
   tab.visit(path(c))
   tab.visit(path(b))
-  write(tab, "dh-hd")
-  tab.click("Cast the spell")
+  cast(tab, "dh-hd")
   expect from_friends(tab)
     == ["C, 30 tests, par 1", "A, 30 tests, par 1", "B, 30 tests, par 1, gold rosette"]
   expect tab.stored(:local, "from_friends") == old_list
@@ -136,8 +132,7 @@ test "a win lists its puzzle, if the saved list has lost it" {
   for key in tab.stored_keys(:local) { tab.store(:local, key, none, is_heard: is_heard) }
   expect from_friends(open_tab("/")) == []
 
-  write(tab, "dh-hd")
-  tab.click("Cast the spell")
+  cast(tab, "dh-hd")
   tab.close()
   expect from_friends(open_tab("/")) == ["Hens first, 30 tests, par 1, gold rosette"]
 }
@@ -150,8 +145,7 @@ test "a puzzle that can't be saved gets a warning, and a win saves it once there
   expect from_friends(tab) == ["Hens first, 30 tests, par 1", "Hens first, 15 tests, par 1"]
 
   tab.set_storage_full(false)
-  write(tab, "dh-hd")
-  tab.click("Cast the spell")
+  cast(tab, "dh-hd")
   expect from_friends(open_tab("/"))
     == ["Hens first, 30 tests, par 1, gold rosette", "Hens first, 15 tests, par 1"]
 }

@@ -1,5 +1,7 @@
 import test_tabs { BrowserTab, css, open_tab }
-import ../helpers { SilentSpeaker, book, field, marks, status, trial_rows, write }
+import ../helpers {
+  SilentSpeaker, banner, book, cast, cast_to_the_end, field, marks, status, trial_rows, write,
+}
 import ../rules/challenges { Challenge, challenge, past_the_limits }
 import ../rules/puzzles { Puzzle }
 import ../rules/readers { Reader }
@@ -7,14 +9,6 @@ import ../speaker { Speaker }
 import ./samples { from_friends, hens_first, hens_first_link, old_hens_first_link, path }
 
 with test_tabs, Speaker = SilentSpeaker {}
-
-fn cast(tab: BrowserTab, spell: Str) {
-  write(tab, spell)
-  tab.click("Cast the spell")
-  if tab.is_enabled("Skip to the end") { tab.click("Skip to the end") }
-}
-
-fn banner(tab: BrowserTab) -> List<Text> { tab.texts(css(".victory p > *")) }
 
 test "a friend's puzzle has a blank book, all seven animals, the setter's par and no hint" {
   tab = open_tab(path(hens_first(4)))
@@ -34,10 +28,10 @@ test "a friend's puzzle has a barn, rosettes and a best spell, and isn't one of 
   expect marks(tab, 1) + marks(tab, 2) == ["The wizard passes", "The wizard passes"]
   expect trial_rows(tab, 3) == ["duck, hen", "hen, duck"] and marks(tab, 3) == ["The wizard fails"]
 
-  cast(tab, "ddh-hdd.dh-hd")
+  cast_to_the_end(tab, "ddh-hdd.dh-hd")
   expect banner(tab) == ["The spell holds!", "2 charms. Do it in 1 for a gold rosette."]
   expect tab.count(css(".victory [aria-label='blue rosette']")) == 1
-  cast(tab, "dh-hd")
+  cast_to_the_end(tab, "dh-hd")
   expect banner(tab) == ["The spell holds!", "1 charm. That’s the setter’s par."]
   expect tab.count(css(".victory [aria-label='gold rosette']")) == 1
   expect status(tab) == "All 30 rows came out right." and tab.count(css(".victory a")) == 0
@@ -57,7 +51,7 @@ test "gold goes by the link's par, whatever the setter's own spell was" {
     ("ddh-hdd.dh-hd", "2 charms. That’s the setter’s par.", "gold rosette"),
     ("dh-hd", "1 charm. That beats the setter’s par of 2!", "gold rosette"),
   ] {
-    cast(tab, spell)
+    cast_to_the_end(tab, spell)
     expect banner(tab) == ["The spell holds!", words]
     expect tab.name_of(css(".victory .prize svg")) == rosette
     expect from_friends(tab) == ["Hens first, 30 tests, par 2, {rosette}"]
@@ -67,10 +61,10 @@ test "gold goes by the link's par, whatever the setter's own spell was" {
 test "one row with no barn is spoken of as one, and the setter's par can be beaten" {
   tab = open_tab(path(Challenge { ..challenge("dp-d"), par: 2, readers: Reader.all }))
   expect status(tab) == "The spell has to work on this row." and tab.count(css(".habit")) == 3
-  cast(tab, "dp-d.pp-.h-h")
+  cast_to_the_end(tab, "dp-d.pp-.h-h")
   expect status(tab) == "Not yet. The spell goes wrong on row 1 when Bram reads it."
   expect field(tab) == "duck, pig"
-  cast(tab, "p-")
+  cast_to_the_end(tab, "p-")
   expect status(tab) == "The row came out right, whoever read the spell."
   expect banner(tab) == ["The spell holds!", "1 charm. That beats the setter’s par of 2!"]
 }
@@ -79,15 +73,15 @@ test "a friend's puzzle never brings the ending" {
   tab = open_tab(path(hens_first(4)))
   counts = Puzzle.all.map(puzzle => "\"{puzzle.name}\": 12").join(", ")
   tab.store(:local, "progress", "\{\"fewest_charms\": \{{counts}}}")
-  cast(tab, "dh-hd")
+  cast_to_the_end(tab, "dh-hd")
   expect banner(tab)[0] == "The spell holds!" and tab.texts(css(".tally")) == ["16/16"]
 }
 
 test "two tabs on a friend's puzzle show one spell, and neither spoils the other's gold" {
   (first, second) = (open_tab(path(hens_first(4))), open_tab(path(hens_first(4))))
-  cast(first, "dh-hd")
+  cast_to_the_end(first, "dh-hd")
   expect book(second) == ["duck, hen → hen, duck"]
-  cast(second, "ddh-hdd.dh-hd")
+  cast_to_the_end(second, "ddh-hdd.dh-hd")
   expect book(first).size == 2 and first.texts(css("#best-size")) == ["1 charm"]
   first.click("Undo")
   expect book(second) == ["2 ducks, hen → hen, 2 ducks", "duck, hen → hen"]

@@ -8,7 +8,7 @@ import ../rules/trials { every_row }
 
 pub fn path(sent: Challenge) -> Text { "/puzzles/sent#{challenge_codes.write(sent)}" }
 
-// The ticket's first case, whose barn has up to this many birds.
+// The puzzle that `dh-hd` solves, whose barn has up to this many birds.
 pub fn hens_first(longest: Int) -> Challenge {
   shown: List<Row> = [row("dhdh"), row("ddh")]
   starts = shown + every_row("", "dh", longest).filter(start => not shown.has(start))

@@ -20,7 +20,7 @@ test "a barn is counted without being built" {
   expect barn("dd", "dhgmcrp", 10).count([]) == 329_554_457
 }
 
-// The ticket's words, tried on one row.
+// The rule for a barn, as README.md gives it, tried on one row.
 fn belongs(chosen: Barn, shown: [Row], start: Row) -> Bool {
   rest = letters(start).strip_prefix(letters(chosen.beginning)) else return false
   rest.size <= chosen.following
@@ -29,7 +29,7 @@ fn belongs(chosen: Barn, shown: [Row], start: Row) -> Bool {
     and not shown.has(start)
 }
 
-test "any small barn has the rows that the ticket gives, counts them, and is known by them" {
+test "any small barn has the rows that its choices give, counts them, and is known by them" {
   var dice = random.new(each(0..20))
   candidates = [Row()] + every_row("", "dhp", 5)
   for _ in 0..30 {

@@ -37,7 +37,7 @@ pub fn kinds(tab: BrowserTab) -> List<Animal> {
   Animal.all.filter(kind => tab.attribute("Let {kind.plural} follow", "aria-pressed") == "true")
 }
 
-// Starts a draft with no barn, which has the words of the ticket's first case.
+// Starts a draft with no barn, which has the words of "Hens first".
 pub fn draft(spell: Str, rows: Str) -> BrowserTab {
   tab = open_tab("/puzzles/new")
   tab.type("Title", "Hens first")

@@ -1,7 +1,7 @@
 // The largest puzzle is set and played, on a laptop and on a phone.
 import test_tabs { BoundingBox, BrowserTab, css, open_blank_tab, open_tab }
 import ../friends/samples { copied_path }
-import ../helpers { SilentSpeaker, status, write }
+import ../helpers { SilentSpeaker, cast, status }
 import ../speaker { Speaker }
 import ./filling { add_barn, hens_first_draft, show_rows }
 
@@ -33,15 +33,13 @@ test "the largest puzzle can be set and played, with each verdict in sight" {
   show_rows(tab, "{"pg".repeat(6)} {"gp".repeat(6)} {"g".repeat(12)} p")
   add_barn(tab, "pp", "gp", 6)
   tab.type("Par", "12")
-  write(tab, spell)
-  tab.click("Cast the spell")
+  cast(tab, spell)
   expect is_in_window(tab, "#theater, #verdict", size)
   expect not tab.overflows_horizontally(css("html, .brief, .plan, #all-trials"))
   tab.click("Copy puzzle link")
 
   tab.visit(copied_path(tab))
-  write(tab, spell)
-  tab.click("Cast the spell")
+  cast(tab, spell)
   expect status(tab) == "All 131 rows came out right, whoever read the spell."
   expect not tab.overflows_horizontally(css("html, .brief"))
   expect is_in_window(tab, "#theater", size)
@@ -75,8 +73,7 @@ test "par can be chosen on a laptop and a phone, and a par that's too low is ref
   expect is_inside(tab.bounding_box("Par"), size)
   tab.type("Par", "1")
   show_rows(tab, "p")
-  write(tab, spell)
-  tab.click("Cast the spell")
+  cast(tab, spell)
   expect tab.has_text(css("#verdict"), "Par is 1, but your spell has 5 charms.")
   expect is_in_window(tab, "#theater, #verdict", size)
   expect not tab.overflows_horizontally(css("html, .brief"))

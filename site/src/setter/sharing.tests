@@ -2,7 +2,7 @@ import test_tabs { BrowserTab, css, open_tab }
 import ../friends/samples {
   copied_path, from_friends, hens_first, hens_first_link, old_hens_first_link, path,
 }
-import ../helpers { SilentSpeaker, book, field, headline, status, write }
+import ../helpers { SilentSpeaker, book, cast, field, headline, status, write }
 import ../speaker { Speaker }
 import ./filling { add_barn, chosen_par, draft, hens_first_draft, test_count }
 
@@ -105,8 +105,7 @@ test "two spells of one par that leave the same rows have the same link" {
   expect cast_for_link(tab) == first
 
   friend = open_tab(first, browser: "friend")
-  write(friend, "gd-hg.gh-dg.g-")
-  friend.click("Cast the spell")
+  cast(friend, "gd-hg.gh-dg.g-")
   expect status(friend) == "All 15 rows came out right, whoever read the spell."
   expect friend.texts(css(".habit b")) == ["Bram"]
 
@@ -159,8 +158,7 @@ test "a copy of puzzle 1 is another puzzle, and its link carries the words that 
   expect test_count(tab) == "121 tests in all."
 
   other = open_tab(cast_for_link(tab))
-  write(other, "h-d")
-  other.click("Cast the spell")
+  cast(other, "h-d")
   other.visit("/puzzles/hens")
   expect book(other) == ["nobody → nobody"] and other.count(css("#best-size")) == 0
   expect other.texts(css(".tally")) == ["0/16"]
