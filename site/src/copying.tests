@@ -7,19 +7,18 @@ import ./friends/samples { copied_path, hens_first, hens_first_link, path }
 import ./helpers { RefusingCopier, SilentSpeaker }
 import ./rules/challenges { Challenge }
 import ./setter/filling { draft, hens_first_draft }
+import ./sight { is_inside, window }
 import ./speaker { Speaker }
 
 with test_tabs, Speaker = SilentSpeaker {}
 
 fn says_copied(tab: BrowserTab) -> Bool { tab.screen().contains("Copied") }
 
-// If anything is in the way, `point_at` fails, or scrolls to get round it.
-fn expect_in_sight(tab: BrowserTab, size: (Int, Int), target: Str) {
+// It's in the window, with nothing over it. If anything is in the way, `point_at` fails, or scrolls
+// to get round it.
+fn expect_uncovered(tab: BrowserTab, size: (Int, Int), target: Str) {
   box = tab.bounding_box(target)
-  expect box.x >= 0.0 and box.x + box.width <= F64(size.0)
-
-  // A browser scrolls by whole pixels, so an edge may be out by a part of one.
-  expect box.y > -1.0 and box.y + box.height < F64(size.1) + 1.0
+  expect is_inside(box, window(size))
   for x in [6.0, box.width / 2.0, box.width - 6.0] {
     for y in [4.0, box.height - 4.0] { tab.point_at(target, x, y) }
   }
@@ -36,8 +35,8 @@ test "a copy hides neither the button nor the verdict, and isn't spoken of once 
   tab.click("Copy puzzle link")
   wait(500ms)
   expect says_copied(tab)
-  expect_in_sight(tab, size, "Copy puzzle link")
-  expect_in_sight(tab, size, css("#verdict > p"))
+  expect_uncovered(tab, size, "Copy puzzle link")
+  expect_uncovered(tab, size, css("#verdict > p"))
 
   tab.type("Par", "3")
   expect not says_copied(tab)
@@ -81,9 +80,9 @@ test "wherever a link is copied, that's said in sight, and the button stays unde
   rise = if place == :field and size.0 == 340 { 3.0 } else { 0.0 }
   expect after == BoundingBox { ..before, y: before.y - rise }
   expect not tab.overflows_horizontally(css("html"))
-  expect_in_sight(tab, size, place.button)
-  expect_in_sight(tab, size, css("[role=status]", showing: "Copied"))
-  if size.0 == 1366 and place != :field { expect_in_sight(tab, size, css("#verdict")) }
+  expect_uncovered(tab, size, place.button)
+  expect_uncovered(tab, size, css("[role=status]", showing: "Copied"))
+  if size.0 == 1366 and place != :field { expect_uncovered(tab, size, css("#verdict")) }
 
   tab.click(place.change)
   expect not says_copied(tab)

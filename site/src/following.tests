@@ -1,24 +1,20 @@
 // What's in sight while a parade is followed, and while a spell is written.
 import random
-import test_tabs { BoundingBox, BrowserTab, css, open_blank_tab, wait }
+import test_tabs { BoundingBox, BrowserTab, css, wait }
 import ./helpers { SilentSpeaker, book, status, write }
 import ./rules/puzzles { Puzzle }
 import ./rules/solutions { solution }
+import ./sight { are_inside, is_inside, open_sized, window }
 import ./speaker { Speaker }
 
 with test_tabs, Speaker = SilentSpeaker {}
 
-fn open_sized(size: (Int, Int), address: Str, about_face: Str = "") -> BrowserTab {
-  tab = open_blank_tab()
-  tab.resize(size.0, size.1)
-  tab.store(:local, "progress", `{"spells": {"reversal": "?"}}`.replace("?", about_face))
-  tab.visit(address)
-  tab
-}
+// Saved progress, with this spell in the book of About face.
+fn about_face(spell: Str) -> Text { `{"spells": {"reversal": "?"}}`.replace("?", spell) }
 
-// A browser scrolls by whole pixels, so an edge may be out by a part of one.
-fn is_between(box: BoundingBox, top: F64, bottom: F64) -> Bool {
-  box.y > top - 1.0 and box.y + box.height < bottom + 1.0
+// The part of the window that's between these heights.
+fn band(size: (Int, Int), top: F64, bottom: F64) -> BoundingBox {
+  BoundingBox { ..window(size), y: top, height: bottom - top }
 }
 
 // The numbers, from 1, of the matches that are wholly in the window and clear of the book's header
@@ -30,7 +26,7 @@ fn in_sight(tab: BrowserTab, size: (Int, Int), selector: Str) -> List<Int> {
 
   var numbers = List<Int>()
   for index, box in tab.bounding_boxes(css(selector)) {
-    if is_between(box, top, bottom) { numbers.push(index + 1) }
+    if is_inside(box, band(size, top, bottom)) { numbers.push(index + 1) }
   }
 
   numbers
@@ -43,11 +39,11 @@ fn cursor(tab: BrowserTab) -> Text? { tab.attribute(css(".slot[aria-pressed=true
 test "on a laptop, the charm that Bram is reading is in sight with four others" {
   set_time_limit(120s)
   size = each((1366, 650), (1280, 800))
-  tab = open_sized(size, "/puzzles/reversal", about_face: solution(:reversal))
+  tab = open_sized(size, "/puzzles/reversal", progress: about_face(solution(:reversal)))
   tab.click("Charm 1 makes cat")
   tab.click("Cast the spell")
   place = stage(tab)
-  expect is_between(place, 0.0, F64(size.1))
+  expect is_inside(place, window(size))
 
   for (step, charm) in [(0, 7), (3, 5), (11, 2), (16, 9)] {
     while tab.value("Step") != "{step}" { tab.click("Step forward") }
@@ -69,20 +65,21 @@ fn expect_followed(tab: BrowserTab, size: (Int, Int), place: BoundingBox) {
   expect seen.size >= min(5, tab.count(css(".charm")))
   due = tab.texts(css(".due .ordinal")).filter_map(number => number.to_int())
   expect due.size == tab.count(css(".caption")) and due.all(number => seen.has(number))
-  expect stage(tab) == place and is_between(place, 0.0, F64(size.1))
+  expect stage(tab) == place and is_inside(place, window(size))
   expect cursor(tab) == "charm-0-find"
-  expect is_between(
-    tab.bounding_box(css(".brief h1 + p")),
-    0.0,
-    tab.bounding_box(css(".spellbook")).y,
-  )
+  above_book = band(size, 0.0, tab.bounding_box(css(".spellbook")).y)
+  expect is_inside(tab.bounding_box(css(".brief h1 + p")), above_book)
 }
 
 test "however a parade is played or wound, its charm is in sight, and nothing else moves" {
   set_time_limit(120s)
   size = each((1366, 650), (1280, 800))
   spell = each(twelve_charms(), Text("r-c.cd-dc.ch-hc.c-"))
-  tab = open_sized(size, each(Text("/puzzles/reversal"), field_with(spell)), about_face: spell)
+  tab = open_sized(
+    size,
+    each(Text("/puzzles/reversal"), field_with(spell)),
+    progress: about_face(spell),
+  )
   tab.set_frame_rate(4)
   tab.scroll_by(css("#charm-0-find"), 0.0, 2000.0)
   tab.click("Cast the spell")
@@ -110,7 +107,7 @@ test "however a parade is played or wound, its charm is in sight, and nothing el
 
 test "a cast, a test row or another reader brings back a book that was scrolled away" {
   size = (1366, 650)
-  tab = open_sized(size, "/puzzles/reversal", about_face: "r-c.cd-dc" + ".gg-".repeat(10))
+  tab = open_sized(size, "/puzzles/reversal", progress: about_face("r-c.cd-dc" + ".gg-".repeat(10)))
   tab.click("Hint")
 
   // Bram finds no charm to read for the first row, and reads the second for the third.
@@ -150,7 +147,7 @@ test "the side that's being written is in sight, wherever the parade had got to"
   set_time_limit(120s)
   size = each((1366, 650), (1280, 800))
   address = each(Text("/puzzles/reversal"), field_with(solution(:reversal)))
-  tab = open_sized(size, address, about_face: solution(:reversal))
+  tab = open_sized(size, address, progress: about_face(solution(:reversal)))
   keys = ["g", "backspace", "right", "left", "n", "ctrl+z", "ctrl+shift+z"]
   var dice = random.new(size.1)
   for _ in 0..20 {
@@ -183,7 +180,7 @@ test "an edit to the field's row brings the cursor into sight, and one to a sett
 
 test "removing a charm leaves the book where it is, and Undo brings the cursor into sight" {
   size = (1366, 650)
-  tab = open_sized(size, "/puzzles/reversal", about_face: twelve_charms())
+  tab = open_sized(size, "/puzzles/reversal", progress: about_face(twelve_charms()))
   tab.scroll_by(css(".pages"), 0.0, 2000.0)
   tab.click("Remove charm 11")
   expect in_sight(tab, size, ".slot[aria-pressed=true]") == []
@@ -193,7 +190,7 @@ test "removing a charm leaves the book where it is, and Undo brings the cursor i
 
 test "a side that's half hidden comes into sight when it's chosen" {
   size = (1366, 650)
-  tab = open_sized(size, "/puzzles/reversal", about_face: twelve_charms())
+  tab = open_sized(size, "/puzzles/reversal", progress: about_face(twelve_charms()))
   tab.scroll_by(css("#charm-0-find"), 0.0, 10.0)
   expect in_sight(tab, size, "#charm-0-make") == []
   tab.point_at(css("#charm-0-make"), 20.0, 25.0)
@@ -204,7 +201,7 @@ test "a side that's half hidden comes into sight when it's chosen" {
 
 test "a charm can be moved from one end of a long spell to the other, and stays in sight" {
   size = (1366, 650)
-  tab = open_sized(size, "/puzzles/reversal", about_face: twelve_charms())
+  tab = open_sized(size, "/puzzles/reversal", progress: about_face(twelve_charms()))
   handle = css(".charms li:first-child > button")
   if each(true, false) {
     tab.point_at(handle, 5.0, 5.0)
@@ -224,7 +221,7 @@ test "a charm can be moved from one end of a long spell to the other, and stays 
 
 test "on a laptop, each request is in sight with its habits, and so is a hint that's opened" {
   set_time_limit(120s)
-  tab = open_sized((1366, 650), "/", about_face: twelve_charms())
+  tab = open_sized((1366, 650), "/", progress: about_face(twelve_charms()))
   for puzzle in Puzzle.all {
     tab.visit("/puzzles/{puzzle.name}")
     expect is_in_brief(tab, ".brief > *")
@@ -235,9 +232,10 @@ test "on a laptop, each request is in sight with its habits, and so is a hint th
 }
 
 fn expect_verdict_in_sight(tab: BrowserTab) {
-  expect is_between(tab.bounding_box(css("#verdict")), 0.0, 650.0)
-  expect is_between(stage(tab), 0.0, 650.0)
-  expect in_sight(tab, (1366, 650), ".charm").size >= min(5, tab.count(css(".charm")))
+  size = (1366, 650)
+  expect is_inside(tab.bounding_box(css("#verdict")), window(size))
+  expect is_inside(stage(tab), window(size))
+  expect in_sight(tab, size, ".charm").size >= min(5, tab.count(css(".charm")))
 }
 
 test "on a laptop, Back of the line shows its par, and why the wizard's draft fails" {
@@ -252,7 +250,7 @@ test "on a laptop, Back of the line shows its par, and why the wizard's draft fa
 
 test "on a laptop, every puzzle's verdict is in sight after a cast, wherever the page was" {
   set_time_limit(120s)
-  tab = open_sized((1366, 650), "/", about_face: twelve_charms())
+  tab = open_sized((1366, 650), "/", progress: about_face(twelve_charms()))
   for puzzle in Puzzle.all {
     tab.visit("/puzzles/{puzzle.name}")
     tab.click("Cast the spell")
@@ -264,18 +262,17 @@ test "on a laptop, every puzzle's verdict is in sight after a cast, wherever the
 }
 
 fn is_in_brief(tab: BrowserTab, selector: Str) -> Bool {
-  brief = tab.bounding_box(css(".brief"))
-  tab.bounding_boxes(css(selector)).all(box => is_between(box, brief.y, brief.y + brief.height))
+  are_inside(tab, selector, tab.bounding_box(css(".brief")))
 }
 
 test "on a phone, the stage stays in view from the cast to the end of the parade" {
   set_time_limit(120s)
   address = each(Text("/puzzles/reversal"), field_with(twelve_charms()))
-  tab = open_sized((390, 800), address, about_face: solution(:reversal))
+  tab = open_sized((390, 800), address, progress: about_face(solution(:reversal)))
   tab.set_frame_rate(4)
   tab.click("Cast the spell")
   place = stage(tab)
-  expect is_between(place, 0.0, 800.0)
+  expect is_inside(place, window((390, 800)))
   while tab.is_enabled("Step forward") {
     wait(200ms)
     expect stage(tab) == place

@@ -1,9 +1,10 @@
 // What a cast leaves in sight on a phone that's held sideways.
-import test_tabs { BrowserTab, css, open_blank_tab, wait }
+import test_tabs { BrowserTab, css, wait }
 import ./friends/samples { path }
 import ./helpers { SilentSpeaker, cast, field, headline, write }
 import ./rules/challenges { Challenge, challenge }
 import ./setter/filling { show_rows }
+import ./sight { open_sized }
 import ./speaker { Speaker }
 
 with test_tabs, Speaker = SilentSpeaker {}
@@ -11,10 +12,7 @@ with test_tabs, Speaker = SilentSpeaker {}
 const phones = [(844, 340), (844, 390), (667, 320)]
 
 fn open_phone(size: (Int, Int), address: Str) -> BrowserTab {
-  tab = open_blank_tab()
-  tab.add_touch_screen()
-  tab.resize(size.0, size.1)
-  tab.visit(address)
+  tab = open_sized(size, address, has_touch: true)
   tab.set_frame_rate(4)
   tab
 }

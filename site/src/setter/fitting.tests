@@ -1,7 +1,8 @@
 // The largest puzzle is set and played, on a laptop and on a phone.
-import test_tabs { BoundingBox, BrowserTab, css, open_blank_tab, open_tab }
+import test_tabs { css, open_tab }
 import ../friends/samples { copied_path }
 import ../helpers { SilentSpeaker, cast, status }
+import ../sight { are_inside, is_inside, open_sized, window }
 import ../speaker { Speaker }
 import ./filling { add_barn, hens_first_draft, show_rows }
 
@@ -10,23 +11,10 @@ with test_tabs, Speaker = SilentSpeaker {}
 // Whoever reads it, it turns each pig into three moose, and takes 31 steps over it.
 const spell = "p-ddd.d-cccc.c-h.h-r.rrrr-m"
 
-fn is_in_window(tab: BrowserTab, selector: Str, size: (Int, Int)) -> Bool {
-  tab.bounding_boxes(css(selector)).all(box => is_inside(box, size))
-}
-
-fn is_inside(box: BoundingBox, size: (Int, Int)) -> Bool {
-  box.x > -1.0
-    and box.y > -1.0
-    and box.x + box.width < F64(size.0) + 1.0
-    and box.y + box.height < F64(size.1) + 1.0
-}
-
 test "the largest puzzle can be set and played, with each verdict in sight" {
   set_time_limit(180s)
   size = each((1366, 650), (340, 700))
-  tab = open_blank_tab()
-  tab.resize(size.0, size.1)
-  tab.visit("/puzzles/new")
+  tab = open_sized(size, "/puzzles/new")
   tab.type("Title", "W".repeat(40))
   tab.type("Request", "W".repeat(200))
   for name in ["Pip", "Marigold", "Bram"] { tab.click("{name} reads too") }
@@ -34,7 +22,7 @@ test "the largest puzzle can be set and played, with each verdict in sight" {
   add_barn(tab, "pp", "gp", 6)
   tab.type("Par", "12")
   cast(tab, spell)
-  expect is_in_window(tab, "#theater, #verdict", size)
+  expect are_inside(tab, "#theater, #verdict", window(size))
   expect not tab.overflows_horizontally(css("html, .brief, .plan, #all-trials"))
   tab.click("Copy puzzle link")
 
@@ -42,12 +30,12 @@ test "the largest puzzle can be set and played, with each verdict in sight" {
   cast(tab, spell)
   expect status(tab) == "All 131 rows came out right, whoever read the spell."
   expect not tab.overflows_horizontally(css("html, .brief"))
-  expect is_in_window(tab, "#theater", size)
+  expect are_inside(tab, "#theater", window(size))
   if size.0 == 1366 {
-    expect is_in_window(tab, "#verdict", size)
+    expect are_inside(tab, "#verdict", window(size))
     pages = tab.bounding_box(css(".pages"))
     expect pages.height >= 5.0 * tab.bounding_box(css("#charm-0")).height
-    expect is_in_window(tab, ".pages, .par", size)
+    expect are_inside(tab, ".pages, .par", window(size))
   }
 
   tab.click("Puzzles")
@@ -65,19 +53,17 @@ test "on a laptop, the setter's words and apprentices are all in sight" {
 test "par can be chosen on a laptop and a phone, and a par that's too low is refused in sight" {
   set_time_limit(120s)
   size = each((1366, 650), (340, 700))
-  tab = open_blank_tab()
-  tab.resize(size.0, size.1)
-  tab.visit("/puzzles/new")
+  tab = open_sized(size, "/puzzles/new")
   tab.type("Title", "Ducks")
   tab.type("Request", "W".repeat(200))
-  expect is_inside(tab.bounding_box("Par"), size)
+  expect is_inside(tab.bounding_box("Par"), window(size))
   tab.type("Par", "1")
   show_rows(tab, "p")
   cast(tab, spell)
   expect tab.has_text(css("#verdict"), "Par is 1, but your spell has 5 charms.")
-  expect is_in_window(tab, "#theater, #verdict", size)
+  expect are_inside(tab, "#theater, #verdict", window(size))
   expect not tab.overflows_horizontally(css("html, .brief"))
-  if size.0 == 1366 { expect is_inside(tab.bounding_box("Par"), size) }
+  if size.0 == 1366 { expect is_inside(tab.bounding_box("Par"), window(size)) }
 }
 
 test "random clicks and keys never break the setter's screen" {
