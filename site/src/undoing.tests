@@ -1,6 +1,7 @@
 import random
 import test_tabs { BrowserTab, open_tab }
 import ./helpers { SilentSpeaker, book, field }
+import ./seen { Seen }
 import ./speaker { Speaker }
 
 with test_tabs, Speaker = SilentSpeaker {}
@@ -52,37 +53,33 @@ fn take_step(tab: BrowserTab, step: Step) {
 }
 
 // All that a player can make in the open field.
-fn work(tab: BrowserTab) -> Text { "{book(tab).join("; ")} on {field(tab)}" }
+fn work(tab: BrowserTab) -> List<Text> { book(tab) + [field(tab)] }
 
 test "Undo and Redo go through just the spells and rows that have been on screen, in order" {
   set_time_limit(120s)
   var dice = random.new(each(1, 2, 3))
   tab = open_tab("/field?spell=d-h&row=dd")
-  var seen: List<Text> = [work(tab)], at = 0
+  var seen = Seen { works: [work(tab)] }
   for _ in 0..80 {
     step = Step.all[dice.below(Step.all.size)]
     take_step(tab, step)
     match step {
-      :undo => at = max(at - 1, 0)
-      :redo => at = min(at + 1, seen.size - 1)
-      else => if work(tab) != seen[at] {
-        at += 1
-        seen.truncate(at)
-        seen.push(work(tab))
-      }
+      :undo => seen.undo()
+      :redo => seen.redo()
+      else => seen.note(work(tab))
     }
 
-    expect work(tab) == seen[at]
-    expect tab.is_enabled("Undo") == (at > 0) and tab.is_enabled("Redo") == (at < seen.size - 1)
+    expect work(tab) == seen.now()
+    seen.expect_buttons(tab)
   }
 
-  for earlier in reverse seen[..at] {
+  for earlier in reverse seen.works[..seen.at] {
     take_step(tab, :undo)
     expect work(tab) == earlier
   }
 
   tab.reload()
-  expect work(tab) == seen[0]
+  expect work(tab) == seen.works[0]
 }
 
 test "a button that changes nothing doesn't cost the work that Redo would bring back" {

@@ -3,6 +3,7 @@ import test_tabs { BrowserTab, css, open_tab }
 import ../friends/samples { copied_path, hens_first, path }
 import ../helpers { SilentSpeaker, book, headline, write }
 import ../rules/challenges { Challenge }
+import ../seen { Seen }
 import ../speaker { Speaker }
 import ./filling { draft, hens_first_draft, kinds, rows_on_show }
 
@@ -122,16 +123,6 @@ fn rest(tab: BrowserTab) -> Text {
   "{fields}, {tab.is_checked("Pip reads too")}, {kinds(tab).size}"
 }
 
-// All the work that one tab has shown, and where Undo and Redo have got to in it.
-data Seen { works: List<List<Text>>, at: Int = 0 }
-
-fn Seen.note(edit self, now: List<Text>) {
-  if now == @works[@at] { return }
-  @at += 1
-  @works.truncate(@at)
-  @works.push(now)
-}
-
 test "Undo and Redo go through each edit to the spell or the rows, from any tab, and no other" {
   set_time_limit(180s)
   var dice = random.new(each(1, 2, 3))
@@ -145,17 +136,16 @@ test "Undo and Redo go through each edit to the spell or the rows, from any tab,
     before = rest(tabs[busy])
     take_step(tabs[busy], step, edit dice)
     match step {
-      :undo => seen[busy].at = max(seen[busy].at - 1, 0)
-      :redo => seen[busy].at = min(seen[busy].at + 1, seen[busy].works.size - 1)
+      :undo => seen[busy].undo()
+      :redo => seen[busy].redo()
       else => seen[busy].note(work(tabs[busy]))
     }
 
-    expected = copy seen[busy].works[seen[busy].at]
+    expected = seen[busy].now()
     seen[1 - busy].note(expected)
     for index, tab in tabs {
       expect work(tab) == expected
-      expect tab.is_enabled("Undo") == (seen[index].at > 0)
-      expect tab.is_enabled("Redo") == (seen[index].at < seen[index].works.size - 1)
+      seen[index].expect_buttons(tab)
     }
 
     if step != :change_the_rest { expect rest(tabs[busy]) == before }
