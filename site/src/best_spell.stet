@@ -1,7 +1,6 @@
 // The button that brings back a puzzle's best winning spell, if it has one.
 import ./rules/any_puzzle { AnyPuzzle }
-import ./rules/charms { Spell }
-import ./rules/progress { count_charms }
+import ./rules/charms { Spell, count_charms }
 import ./saved
 
 pub view BestSpell(puzzle: AnyPuzzle, on.choose: Spell) {

@@ -2,13 +2,14 @@
 import icons { Icon }
 import ./art/prizes { Prize }
 import ./rules/any_puzzle { AnyPuzzle }
+import ./rules/charms { count_charms }
 import ./rules/progress
 import ./rules/wins { Win }
 import ./saved
 import ./sound
 
 pub view Victory(win: Win) {
-  live charm_count = progress.count_charms(win.spell)
+  live charm_count = count_charms(win.spell)
   live unsolved = saved.current.first_unsolved()
   live is_ending = win.puzzle is :built_in(_) and @unsolved is none
   live onward = if win.puzzle is :built_in(own) { own.next() else @unsolved } else { none }

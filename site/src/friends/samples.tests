@@ -1,10 +1,9 @@
 // Puzzles from friends, which are made here without the setter's screen.
 import test_tabs { BrowserTab, css }
-import ../rules/animals { Animal, Row, row }
+import ../rules/animals { Animal, Row, every_row, row }
 import ../rules/challenge_codes
 import ../rules/challenges { Challenge }
 import ../rules/judge { Trial }
-import ../rules/trials { every_row }
 
 pub fn path(sent: Challenge) -> Text { "/puzzles/sent#{challenge_codes.write(sent)}" }
 

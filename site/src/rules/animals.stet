@@ -69,3 +69,16 @@ pub fn runs(animals: [Animal]) -> List<Run> {
 
   found
 }
+
+// The rows that have `head`, and then up to `longest` animals of these kinds. None is empty. Short
+// ones are first, since they make the clearest failures.
+pub fn every_row(head: Str, kinds: Str, longest: Int) -> List<Row> {
+  var latest: List<Row> = [row(head)]
+  var rows = latest.filter(start => not start.is_empty())
+  for _ in 0..longest {
+    latest = latest.flat_map(start => row(kinds).map(animal => start + [animal]))
+    rows.extend(latest)
+  }
+
+  rows
+}

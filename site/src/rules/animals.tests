@@ -22,3 +22,8 @@ test "a row's runs make up the row, and no two could be joined" (animals: List<A
 
   expect rebuilt == animals
 }
+
+test "the barn has every short row" {
+  expect every_row("g", "dh", 2).map(start => letters(start))
+    == ["g", "gd", "gh", "gdd", "gdh", "ghd", "ghh"]
+}

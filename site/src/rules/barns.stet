@@ -1,7 +1,6 @@
 // The barn of a puzzle that a player sets.
 import json { Json }
-import ./animals { Animal, Row, letters }
-import ./trials { every_row }
+import ./animals { Animal, Row, every_row, letters }
 
 pub const max_beginning = 2
 pub const max_following = 10

@@ -1,9 +1,8 @@
 // Each puzzle's best winning spell. They're saved in the browser, under the puzzles' names.
 import json { Json }
 import ./any_puzzle { AnyPuzzle, name_is_unique }
-import ./charms { Spell }
+import ./charms { Spell, count_charms }
 import ./notation
-import ./progress { count_charms }
 import ./wins { Win, solves }
 
 pub type BestSpells { spells: Map<Text, Text> = Map() }

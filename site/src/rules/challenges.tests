@@ -1,6 +1,5 @@
 import ./animals
 import ./notation
-import ./trials
 
 // Tests are written as charms are, so "dh-hd" starts from "dh" and requests "hd".
 pub fn challenge(tests: Str, shown_count: Int = 1) -> Challenge {
@@ -16,7 +15,7 @@ pub fn challenge(tests: Str, shown_count: Int = 1) -> Challenge {
 
 // It has 155 tests.
 fn with_big_barn() -> Challenge {
-  rows = trials.every_row("", "dhgmc", 3).map(row => "{animals.letters(row)}-")
+  rows = animals.every_row("", "dhgmc", 3).map(row => "{animals.letters(row)}-")
   challenge(rows.join("."))
 }
 

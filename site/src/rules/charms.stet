@@ -1,4 +1,4 @@
-// One step of a spell: the first charm that applies is used at its leftmost match.
+// Charms, spells and steps. A step uses the first charm that applies, at its leftmost match.
 import ./animals { Animal, Row }
 
 // A charm with nothing to find is unfinished, and never applies.
@@ -6,6 +6,13 @@ pub data Charm { find: Row = [], make: Row = [] }
 
 // A spell is its charms, in order.
 pub type Spell = List<Charm>
+
+// Unfinished charms do nothing, so they aren't counted.
+pub fn count_charms(spell: [Charm]) -> Int {
+  claim result == spell.size - spell.count(charm => charm.find.size == 0)
+
+  spell.count(charm => not charm.find.is_empty())
+}
 
 // Which charm of a spell a step uses, and where in the row its match begins.
 pub data Move { charm: Size, at: Size }

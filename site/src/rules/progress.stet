@@ -1,7 +1,7 @@
 // What a player has written and won. It's saved in the browser, under the puzzles' names.
 import json { Json }
 import ./any_puzzle { AnyPuzzle, name_is_unique }
-import ./charms { Charm, Spell }
+import ./charms { Charm, Spell, count_charms }
 import ./notation
 import ./puzzles { Puzzle }
 import ./wins { Win }
@@ -83,11 +83,4 @@ pub fn Progress.first_unsolved(self) -> Puzzle? {
   claim if result is some(puzzle) { @best(:built_in(puzzle)) is none }
 
   Puzzle.all.first_where(puzzle => @best(:built_in(puzzle)) is none)
-}
-
-// Unfinished charms do nothing, so they aren't counted.
-pub fn count_charms(spell: [Charm]) -> Int {
-  claim result == spell.size - spell.count(charm => charm.find.size == 0)
-
-  spell.count(charm => not charm.find.is_empty())
 }

@@ -5,10 +5,9 @@ import ./barns { Barn }
 import ./challenges {
   Challenge, is_request, is_title, max_par, max_row, max_shown, max_trials, max_wanted,
 }
-import ./charms { Charm, Spell }
+import ./charms { Charm, Spell, count_charms }
 import ./judge { Failure, Trial, first_failure, passes }
 import ./parade { Parade }
-import ./progress { count_charms }
 import ./readers { Reader }
 import ./wins { solves }
 

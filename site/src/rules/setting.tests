@@ -1,9 +1,8 @@
 import random
-import ./animals { letters, row }
+import ./animals { every_row, letters, row }
 import ./barns { Following }
 import ./challenge_codes
 import ./notation { spell }
-import ./trials { every_row }
 import ./wins
 
 fn showing(rows: Str, apprentices: List<Reader> = []) -> Plan {

@@ -1,5 +1,5 @@
 // The rows that each puzzle is tested on, and the row that's requested for each.
-import ./animals { Animal, Row, row }
+import ./animals { Animal, Row, every_row, row }
 import ./judge { Trial }
 import ./puzzles { Puzzle }
 
@@ -49,19 +49,6 @@ fn herd(puzzle: Puzzle) -> List<Row> {
     :election => every_row("", "dh", 7).filter(start => count(start, :duck) > count(start, :hen))
     :leader => every_row("gd", "dh", 6)
   }
-}
-
-// The rows that have `head`, and then up to `longest` animals of these kinds. None is empty. Short
-// ones are first, since they make the clearest failures.
-pub fn every_row(head: Str, kinds: Str, longest: Int) -> List<Row> {
-  var latest: List<Row> = [row(head)]
-  var rows = latest.filter(start => not start.is_empty())
-  for _ in 0..longest {
-    latest = latest.flat_map(start => row(kinds).map(animal => start + [animal]))
-    rows.extend(latest)
-  }
-
-  rows
 }
 
 fn wanted(puzzle: Puzzle, start: [Animal]) -> Row {

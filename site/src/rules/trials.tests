@@ -213,8 +213,3 @@ fn misleading_row(puzzle: Puzzle) -> Text? {
 test "a barn has its animals in just the orders that the request's words allow" {
   expect Puzzle.all.filter_map(puzzle => "{puzzle.name}: {try misleading_row(puzzle)}") == []
 }
-
-test "the barn has every short row" {
-  expect every_row("g", "dh", 2).map(start => animals.letters(start))
-    == ["g", "gd", "gh", "gdd", "gdh", "ghd", "ghh"]
-}

@@ -2,8 +2,8 @@
 import ../book/editing { Change, editor }
 import ../performing { performance }
 import ../rules/animals { Animal }
+import ../rules/charms { count_charms }
 import ../rules/notation
-import ../rules/progress { count_charms }
 import ../rules/setting
 import ../saved
 import ../workshop { Workshop }

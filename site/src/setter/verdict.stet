@@ -2,8 +2,8 @@
 import icons { Icon }
 import ../friends/sharing { CopyLink }
 import ../rules/challenges { is_request, is_title, max_request, max_title, max_trials, max_wanted }
+import ../rules/charms { count_charms }
 import ../rules/parade { Parade, max_animals, max_steps }
-import ../rules/progress { count_charms }
 import ../rules/setting { Refusal }
 import ../saved
 import ../trial_list { row_name }
