@@ -26,7 +26,7 @@ view Layout(children: view()) {
 
 view Home() at "/" in Layout {
   task resume {
-    puzzle = saved.current.first_unsolved() else Puzzle.all[0]
+    puzzle = saved.progress.first_unsolved() else Puzzle.all[0]
     router.replace("/puzzles/{puzzle.name}")
   }
 

@@ -4,7 +4,7 @@ import ./rules/charms { Spell, count_charms }
 import ./saved
 
 pub view BestSpell(puzzle: AnyPuzzle, on.choose: Spell) {
-  live best = saved.best.spell(puzzle)
+  live best = saved.best_spells.spell(puzzle)
 
   if @best is some(spell) {
     <div class="best">

@@ -6,7 +6,7 @@ import ./copier { Copier }
 import ./friends/samples { copied_path, hens_first, hens_first_link, path }
 import ./helpers { RefusingCopier, SilentSpeaker }
 import ./rules/challenges { Challenge }
-import ./setter/filling { draft, hens_first_draft }
+import ./setter/filling { set_hens_first, set_puzzle }
 import ./sight { is_inside, window }
 import ./speaker { Speaker }
 
@@ -29,7 +29,7 @@ fn expect_uncovered(tab: BrowserTab, size: (Int, Int), target: Str) {
 test "a copy hides neither the button nor the verdict, and isn't spoken of once par changes" {
   set_time_limit(120s)
   size = each((1366, 650), (1280, 800))
-  tab = hens_first_draft()
+  tab = set_hens_first()
   tab.resize(size.0, size.1)
   tab.click("Cast the spell")
   tab.click("Copy puzzle link")
@@ -55,7 +55,7 @@ table Place | button: Str        | change: Str {
 
 fn open_place(place: Place, size: (Int, Int)) -> BrowserTab {
   tab = match place {
-    :setter => draft("dh-hd", "dh")
+    :setter => set_puzzle("dh-hd", "dh")
     :friend => open_tab(hens_first_link(1))
     :field => open_tab("/field?spell=d-h&row=d")
   }

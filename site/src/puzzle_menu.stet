@@ -15,7 +15,7 @@ pub view PuzzleMenu() {
   <button class="ghost" on.click={@is_open = true} aria-label="Puzzles">
     <Icon name={icons.layout_grid}/>
     <span class="wide-only">"Puzzles"</span>
-    <span class="tally">"{saved.current.solved_count()}/{Puzzle.all.size}"</span>
+    <span class="tally">"{saved.progress.solved_count()}/{Puzzle.all.size}"</span>
   </button>
   if @is_open {
     <dialog.Dialog
@@ -54,7 +54,7 @@ view FriendList(on.leave) {
               <small>
                 "{challenge.trials.size.with_noun("test", "tests")}, par {challenge.par}"
               </small>
-              if saved.current.rosette(:from_friend(challenge)) is some(rosette) {
+              if saved.progress.rosette(:from_friend(challenge)) is some(rosette) {
                 <Prize rosette={rosette}/>
               }
             </a>
@@ -86,7 +86,7 @@ view ChapterList(chapter: Chapter, on.leave) {
           <a href="/puzzles/{puzzle.name}" on.click={on.leave()}>
             <b>{puzzle.number()}</b>
             <span>{puzzle.title}</span>
-            if saved.current.rosette(:built_in(puzzle)) is some(rosette) {
+            if saved.progress.rosette(:built_in(puzzle)) is some(rosette) {
               <Prize rosette={rosette}/>
             }
           </a>

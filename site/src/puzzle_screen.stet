@@ -15,7 +15,7 @@ import ./workshop { Workshop }
 pub view PuzzleScreen(puzzle: AnyPuzzle, on.win) {
   live kinds = puzzle.tray()
   live starter = notation.spell(puzzle.starter())
-  live kept = saved.current.spell(puzzle)
+  live kept = saved.progress.spell(puzzle)
   live book = editor(@kept, on.change: keep())
   live exam = examiner(puzzle, @book.spell)
   live trial = @exam.trials[@exam.watched]

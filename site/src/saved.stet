@@ -1,5 +1,5 @@
-// What this browser keeps: the player's progress and best spells, the setter's draft, and the
-// puzzles from friends.
+// What this browser keeps: the player's progress and best spells, the puzzle that's being set, and
+// the puzzles from friends.
 import json
 import storage
 import ./rules/any_puzzle { AnyPuzzle }
@@ -14,13 +14,13 @@ live progress_slot = storage.slot("progress", Progress())
 
 // These have their own slot, since a tab that still runs the first version would drop them from
 // Progress at its next edit.
-live best_slot = storage.slot("best_spells", BestSpells())
+live best_spells_slot = storage.slot("best_spells", BestSpells())
 
-live draft_slot = storage.slot("puzzle_draft", Setting {})
+live setting_slot = storage.slot("puzzle_draft", Setting {})
 
-pub live current = @progress_slot.value
-pub live best = @best_slot.value
-pub live draft = @draft_slot.value
+pub live progress = @progress_slot.value
+pub live best_spells = @best_spells_slot.value
+pub live setting = @setting_slot.value
 
 pub fn keep_spell(puzzle: AnyPuzzle, spell: Spell) {
   @progress_slot.change(it => it.keep_spell(puzzle, spell))
@@ -28,10 +28,10 @@ pub fn keep_spell(puzzle: AnyPuzzle, spell: Spell) {
 
 pub fn record_win(win: Win) {
   @progress_slot.change(it => it.record_win(win))
-  @best_slot.change(it => it.record_win(win))
+  @best_spells_slot.change(it => it.record_win(win))
 }
 
-pub fn change_draft(change: pure fn(edit Setting)) { @draft_slot.change(change) }
+pub fn change_setting(change: pure fn(edit Setting)) { @setting_slot.change(change) }
 
 // A browser has no lock on its storage, so tabs that opened together would overwrite one another's
 // additions to a shared list. Each puzzle from a friend has a key to itself, which holds its turn.

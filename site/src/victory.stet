@@ -10,7 +10,7 @@ import ./sound
 
 pub view Victory(win: Win) {
   live charm_count = count_charms(win.spell)
-  live unsolved = saved.current.first_unsolved()
+  live unsolved = saved.progress.first_unsolved()
   live is_ending = win.puzzle is :built_in(_) and @unsolved is none
   live onward = if win.puzzle is :built_in(own) { own.next() else @unsolved } else { none }
 

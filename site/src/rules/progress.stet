@@ -21,7 +21,7 @@ pub Progress is Json
 pub type Rosette = blue | gold
 
 pub fn Progress.new() -> Progress {
-  claim every puzzle: AnyPuzzle { result.best(puzzle) is none }
+  claim every puzzle: AnyPuzzle { result.shortest_win(puzzle) is none }
 
   Progress {}
 }
@@ -44,29 +44,32 @@ pub fn Progress.keep_spell(edit self, puzzle: AnyPuzzle, spell: [Charm]) {
 }
 
 // The fewest charms that the puzzle has been solved in.
-pub fn Progress.best(self, puzzle: AnyPuzzle) -> Int? { @fewest_charms.get(puzzle.name()) }
+pub fn Progress.shortest_win(self, puzzle: AnyPuzzle) -> Int? { @fewest_charms.get(puzzle.name()) }
 
 pub fn Progress.record_win(edit self, win: Win) {
   spec used = count_charms(win.spell)
-  claim @best(win.puzzle) == min(used, old @best(win.puzzle) else used)
-  claim every other: AnyPuzzle { other == win.puzzle or @best(other) == old @best(other) }
+  claim @shortest_win(win.puzzle) == min(used, old @shortest_win(win.puzzle) else used)
+  claim every other: AnyPuzzle {
+    other == win.puzzle or @shortest_win(other) == old @shortest_win(other)
+  }
+
   claim @spells == old @spells
 
   proof name_is_unique(win.puzzle)
   charm_count = count_charms(win.spell)
-  @fewest_charms[win.puzzle.name()] = min(charm_count, @best(win.puzzle) else charm_count)
+  @fewest_charms[win.puzzle.name()] = min(charm_count, @shortest_win(win.puzzle) else charm_count)
 }
 
 pub fn Progress.rosette(self, puzzle: AnyPuzzle) -> Rosette? {
-  claim (result is none) == (@best(puzzle) is none)
-  claim (result == :gold) == (@best(puzzle) is some(fewest) and fewest <= puzzle.par())
+  claim (result is none) == (@shortest_win(puzzle) is none)
+  claim (result == :gold) == (@shortest_win(puzzle) is some(fewest) and fewest <= puzzle.par())
 
   // For a friend's puzzle, that's the par in its link.
   claim if puzzle is :from_friend(sent) {
-    (result == :gold) == (@best(puzzle) is some(fewest) and fewest <= sent.par)
+    (result == :gold) == (@shortest_win(puzzle) is some(fewest) and fewest <= sent.par)
   }
 
-  rosette_for(puzzle, try @best(puzzle))
+  rosette_for(puzzle, try @shortest_win(puzzle))
 }
 
 pub fn rosette_for(puzzle: AnyPuzzle, charm_count: Int) -> Rosette {
@@ -75,12 +78,12 @@ pub fn rosette_for(puzzle: AnyPuzzle, charm_count: Int) -> Rosette {
 
 // Friends' puzzles don't count toward the sixteen, or their ending.
 pub fn Progress.solved_count(self) -> Int {
-  Puzzle.all.count(puzzle => @best(:built_in(puzzle)) is not none)
+  Puzzle.all.count(puzzle => @shortest_win(:built_in(puzzle)) is not none)
 }
 
 pub fn Progress.first_unsolved(self) -> Puzzle? {
-  claim (result is none) == (every puzzle: Puzzle { @best(:built_in(puzzle)) is not none })
-  claim if result is some(puzzle) { @best(:built_in(puzzle)) is none }
+  claim (result is none) == (every puzzle: Puzzle { @shortest_win(:built_in(puzzle)) is not none })
+  claim if result is some(puzzle) { @shortest_win(:built_in(puzzle)) is none }
 
-  Puzzle.all.first_where(puzzle => @best(:built_in(puzzle)) is none)
+  Puzzle.all.first_where(puzzle => @shortest_win(:built_in(puzzle)) is none)
 }

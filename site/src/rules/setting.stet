@@ -25,7 +25,7 @@ pub data Plan is Json {
 
 pub type Par = Int where 1 <= it <= max_par
 
-// The setter's draft, as it's saved. The spell is in the letters of notation.stet.
+// The puzzle that's being set, as it's saved. The spell is in the letters of notation.stet.
 pub data Setting is Json {
   title: Text = "",
   request: Text = "",

@@ -7,13 +7,13 @@ import ../rules/setting { Plan }
 import ../saved
 
 pub view BarnForm() {
-  live plan = saved.draft.plan
+  live plan = saved.setting.plan
   live barn = @plan.barn
 
   // Choosing nobody for the first place moves the second animal up.
   fn set_beginning(place: Int, name: Str) {
     chosen = Animal.from_name(name)
-    saved.change_draft(it => {
+    saved.change_setting(it => {
       was = it.plan.barn.beginning
       it.plan.barn.beginning = List
         .filled_by(max_beginning, at => if at == place { chosen } else { was.get(at) })
@@ -22,7 +22,7 @@ pub view BarnForm() {
   }
 
   fn toggle(kind: Animal) {
-    saved.change_draft(it => {
+    saved.change_setting(it => {
       was = it.plan.barn.kinds
       it.plan.barn.kinds = Animal.all.filter(other => was.has(other) != (other == kind))
     })
@@ -34,7 +34,7 @@ pub view BarnForm() {
         type="checkbox"
         role="switch"
         checked={@plan.has_barn}
-        on.change={saved.change_draft(it => it.plan.has_barn = checked)}
+        on.change={saved.change_setting(it => it.plan.has_barn = checked)}
       />
       "Add a barn"
     </label>
@@ -57,7 +57,7 @@ pub view BarnForm() {
         <select
           aria-label="How many may follow"
           value={@barn.following}
-          on.change={saved.change_draft(it => it.plan.barn.following = value)}
+          on.change={saved.change_setting(it => it.plan.barn.following = value)}
         >
           for count in 0..=max_following { <option value={count}>{count}</option> }
         </select>

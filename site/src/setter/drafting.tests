@@ -2,7 +2,7 @@ import test_tabs { css, open_tab }
 import ../helpers { SilentSpeaker, book, write }
 import ../speaker { Speaker }
 import ./filling {
-  add_barn, chosen_par, draft, hens_first_draft, kinds, rows_on_show, show_rows, test_count,
+  add_barn, chosen_par, kinds, rows_on_show, set_hens_first, set_puzzle, show_rows, test_count,
 }
 
 with test_tabs, Speaker = SilentSpeaker {}
@@ -17,7 +17,7 @@ test "Set a puzzle is in the menu, and starts blank, with all seven animals" {
 }
 
 test "tests are counted as they're chosen, and the draft survives a reload" {
-  tab = hens_first_draft()
+  tab = set_hens_first()
   expect test_count(tab) == "30 tests in all."
   tab.type("How many may follow", "7")
   expect test_count(tab) == "254 tests are too many. A puzzle can have 150 at most."
@@ -33,7 +33,7 @@ test "tests are counted as they're chosen, and the draft survives a reload" {
 }
 
 test "the largest barn is counted, and one that's turned off keeps its choices" {
-  tab = draft("d-", "d")
+  tab = set_puzzle("d-", "d")
   add_barn(tab, "gc", "dhgmcrp", 10)
   expect test_count(tab).starts_with("329,554,458 tests are too many.")
   tab.click("Add a barn")
@@ -46,7 +46,7 @@ test "the largest barn is counted, and one that's turned off keeps its choices" 
 }
 
 test "there are one to four rows, of up to twelve animals" {
-  tab = draft("d-", "d h g {"p".repeat(13)}")
+  tab = set_puzzle("d-", "d h g {"p".repeat(13)}")
   expect rows_on_show(tab) == ["duck", "hen", "goose", "12 pigs"] and tab.is_disabled("Add a row")
   expect tab.is_visible("A row holds 12 animals at most.")
 
@@ -59,7 +59,7 @@ test "there are one to four rows, of up to twelve animals" {
 }
 
 test "keys go to the field or the row that has the focus, and not to the book" {
-  tab = draft("dh-hd", "d")
+  tab = set_puzzle("dh-hd", "d")
   add_barn(tab, "", "", 3)
   for target in ["Title", "Request", "Par", "Animal 1 of the beginning", "How many may follow"] {
     for key in ["d", "h", "n", "backspace", "left", "g"] { tab.press_in(target, key) }
@@ -71,7 +71,7 @@ test "keys go to the field or the row that has the focus, and not to the book" {
 }
 
 test "two tabs show one draft, and neither undoes the other's changes" {
-  (first, second) = (draft("d-", "d h g"), open_tab("/puzzles/new"))
+  (first, second) = (set_puzzle("d-", "d h g"), open_tab("/puzzles/new"))
   second.type("Title", "Mine")
   first.click("Pip reads too")
   second.click("Bram reads too")
@@ -86,7 +86,7 @@ test "two tabs show one draft, and neither undoes the other's changes" {
 }
 
 test "the choice of par is kept in every tab, and Undo and Clear leave it alone" {
-  (first, second) = (draft("dh-hd", "dh"), open_tab("/puzzles/new"))
+  (first, second) = (set_puzzle("dh-hd", "dh"), open_tab("/puzzles/new"))
   expect chosen_par(first) == "Same as my spell"
   expect first.texts(css("[aria-label=Par] option"))
     == [Text("Same as my spell")] + List.filled_by(12, index => "{index + 1}")

@@ -37,8 +37,8 @@ pub fn kinds(tab: BrowserTab) -> List<Animal> {
   Animal.all.filter(kind => tab.attribute("Let {kind.plural} follow", "aria-pressed") == "true")
 }
 
-// Starts a draft with no barn, which has the words of "Hens first".
-pub fn draft(spell: Str, rows: Str) -> BrowserTab {
+// Starts to set a puzzle with no barn, which has the words of "Hens first".
+pub fn set_puzzle(spell: Str, rows: Str) -> BrowserTab {
   tab = open_tab("/puzzles/new")
   tab.type("Title", "Hens first")
   tab.type("Request", "Put the hens on the left.")
@@ -47,8 +47,8 @@ pub fn draft(spell: Str, rows: Str) -> BrowserTab {
   tab
 }
 
-pub fn hens_first_draft() -> BrowserTab {
-  tab = draft("dh-hd", "dhdh ddh")
+pub fn set_hens_first() -> BrowserTab {
+  tab = set_puzzle("dh-hd", "dhdh ddh")
   add_barn(tab, "", "dh", 4)
   tab
 }

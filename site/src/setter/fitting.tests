@@ -4,7 +4,7 @@ import ../friends/samples { copied_path }
 import ../helpers { SilentSpeaker, cast, status }
 import ../sight { are_inside, is_inside, open_sized, window }
 import ../speaker { Speaker }
-import ./filling { add_barn, hens_first_draft, show_rows }
+import ./filling { add_barn, set_hens_first, show_rows }
 
 with test_tabs, Speaker = SilentSpeaker {}
 
@@ -68,5 +68,5 @@ test "par can be chosen on a laptop and a phone, and a par that's too low is ref
 
 test "random clicks and keys never break the setter's screen" {
   set_time_limit(120s)
-  hens_first_draft().run_random_steps(80)
+  set_hens_first().run_random_steps(80)
 }

@@ -15,8 +15,8 @@ import ./verdict { Verdict }
 import ./words { Words }
 
 pub view SetterScreen() {
-  live plan = saved.draft.plan
-  live kept = notation.parse(saved.draft.spell) else []
+  live plan = saved.setting.plan
+  live kept = notation.parse(saved.setting.spell) else []
   live book = editor(@kept, kept_rows: @plan.shown, on.change: keep(value))
   live trying = tryout(@plan, @book.spell)
   live start = @trying.starts[@trying.watched]
@@ -34,7 +34,7 @@ pub view SetterScreen() {
 
   // Only the part that changed is saved, since another tab may just have changed the other.
   fn keep(change: Change) {
-    saved.change_draft(it => {
+    saved.change_setting(it => {
       if change.spell is some(spell) { it.spell = notation.write(spell) }
       if change.rows is some(rows) { it.plan.shown = rows }
     })

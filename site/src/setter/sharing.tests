@@ -4,7 +4,7 @@ import ../friends/samples {
 }
 import ../helpers { SilentSpeaker, book, cast, field, headline, status, write }
 import ../speaker { Speaker }
-import ./filling { add_barn, chosen_par, draft, hens_first_draft, test_count }
+import ./filling { add_barn, chosen_par, set_hens_first, set_puzzle, test_count }
 
 with test_tabs, Speaker = SilentSpeaker {}
 
@@ -38,7 +38,7 @@ fn requested(tab: BrowserTab) -> List<Text> {
 // friends/playing.tests and friends/listing.tests go on from these links.
 test "a cast earns a link to just the puzzle that was set, and no rosette" {
   set_time_limit(120s)
-  tab = hens_first_draft()
+  tab = set_hens_first()
   expect verdict(tab) == "Cast the spell to earn a link. Par will be 1." and not has_link(tab)
   expect requested(tab) == ["2 hens, 2 ducks", "hen, 2 ducks"]
   expect cast_for_link(tab) == path(hens_first(4))
@@ -53,7 +53,7 @@ test "a cast earns a link to just the puzzle that was set, and no rosette" {
 
 test "an apprentice who fails is put on stage, and too many tests are refused" {
   set_time_limit(120s)
-  tab = hens_first_draft()
+  tab = set_hens_first()
   tab.click(css(".trial .label", text: "2"))
   _ = cast_for_link(tab)
   tab.click("Bram reads too")
@@ -71,7 +71,7 @@ test "an apprentice who fails is put on stage, and too many tests are refused" {
 
 test "the link goes when anything that was cast changes, in any tab, and comes back with it" {
   set_time_limit(120s)
-  tab = hens_first_draft()
+  tab = set_hens_first()
   before = cast_for_link(tab)
   for busy in [tab, open_tab("/puzzles/new")] {
     for (change, back) in [
@@ -95,7 +95,7 @@ test "the link goes when anything that was cast changes, in any tab, and comes b
 
 test "two spells of one par that leave the same rows have the same link" {
   set_time_limit(120s)
-  tab = draft("gd-hg.gh-dg.g-", "gddh g")
+  tab = set_puzzle("gd-hg.gh-dg.g-", "gddh g")
   tab.click("Bram reads too")
   add_barn(tab, "g", "dh", 3)
   first = cast_for_link(tab)
@@ -129,13 +129,13 @@ test "a cast that earns no link says why, with the row that's to blame on stage"
     ("d-h", "d ", "Row 2 is empty.", "nobody"),
     ("d-h", "d p p", "Row 3 is the same as an earlier one.", "pig"),
   )
-  tab = draft(spell, rows)
+  tab = set_puzzle(spell, rows)
   expect cast_for_refusal(tab) == why and field(tab) == blamed
 }
 
 test "a test may request 24 animals, but not 30" {
   set_time_limit(120s)
-  tab = draft("m-hhh.h-dd", "mmmm")
+  tab = set_puzzle("m-hhh.h-dd", "mmmm")
   friend = open_tab(cast_for_link(tab), browser: "friend")
   expect friend.name_of(css(".request .lineup")) == "24 ducks"
 
@@ -151,7 +151,7 @@ test "a test may request 24 animals, but not 30" {
 
 test "a copy of puzzle 1 is another puzzle, and its link carries the words that are on screen" {
   set_time_limit(120s)
-  tab = draft("h-d", "hdhph h hhhh pdp")
+  tab = set_puzzle("h-d", "hdhph h hhhh pdp")
   tab.type("Title", "No more hens")
   tab.type("Request", "Turn every hen into a duck. Leave the pigs alone.")
   add_barn(tab, "", "dhp", 4)
@@ -180,12 +180,12 @@ test "a copy of puzzle 1 is another puzzle, and its link carries the words that 
 
 test "with Par left alone, a draft gives the link that it gave before" {
   set_time_limit(120s)
-  expect cast_for_link(hens_first_draft()) == old_hens_first_link
+  expect cast_for_link(set_hens_first()) == old_hens_first_link
 }
 
 test "par can be chosen after a cast, in any tab, and the link doesn't tell that it was" {
   set_time_limit(120s)
-  tab = hens_first_draft()
+  tab = set_hens_first()
   tab.click("Cast the spell")
   tab.click("Skip to the end")
   tab.type("Par", "2")
@@ -203,7 +203,7 @@ test "par can be chosen after a cast, in any tab, and the link doesn't tell that
 
 test "a chosen par outlasts a reload and a new spell, until it's taken back" {
   set_time_limit(120s)
-  tab = hens_first_draft()
+  tab = set_hens_first()
   tab.type("Par", "12")
   tab.reload()
   for shown in [tab, open_tab("/puzzles/new")] {
@@ -219,7 +219,7 @@ test "a chosen par outlasts a reload and a new spell, until it's taken back" {
 
 test "a chosen par doesn't excuse an apprentice who fails" {
   set_time_limit(120s)
-  tab = hens_first_draft()
+  tab = set_hens_first()
   tab.type("Par", "5")
   tab.click("Bram reads too")
   expect cast_for_refusal(tab) == "The spell goes wrong on row 1 when Bram reads it."
@@ -228,7 +228,7 @@ test "a chosen par doesn't excuse an apprentice who fails" {
 test "a par that the spell doesn't meet gets no link, until either is changed" {
   set_time_limit(120s)
   why = "Par is 1, but your spell has 2 charms. Choose a higher par, or shorten the spell."
-  tab = hens_first_draft()
+  tab = set_hens_first()
   tab.type("Par", "1")
   write(tab, "ddh-hdd.-p.dh-hd")
   expect cast_for_refusal(tab) == why and chosen_par(tab) == "1"
@@ -243,7 +243,7 @@ test "a par that the spell doesn't meet gets no link, until either is changed" {
 
 test "the last of 126 tests can be found, and watched in any of the puzzle's voices" {
   set_time_limit(120s)
-  tab = hens_first_draft()
+  tab = set_hens_first()
   tab.type("How many may follow", "6")
   tab.click("Marigold reads too")
   tab.click("Bram reads too")

@@ -5,13 +5,13 @@ import ../helpers { SilentSpeaker, book, headline, write }
 import ../rules/challenges { Challenge }
 import ../seen { Seen }
 import ../speaker { Speaker }
-import ./filling { draft, hens_first_draft, kinds, rows_on_show }
+import ./filling { kinds, rows_on_show, set_hens_first, set_puzzle }
 
 with test_tabs, Speaker = SilentSpeaker {}
 
 test "Undo in a row takes back the row's edit, and then the spell's" {
   set_time_limit(120s)
-  tab = hens_first_draft()
+  tab = set_hens_first()
   tab.click(css("#row-0"))
   tab.press("p")
   tab.press("ctrl+z")
@@ -25,7 +25,7 @@ test "Undo in a row takes back the row's edit, and then the spell's" {
 
 test "Undo brings back a removed row and its link, and leaves the title and the par" {
   set_time_limit(120s)
-  tab = hens_first_draft()
+  tab = set_hens_first()
   tab.click("Cast the spell")
   tab.click("Remove row 1")
   expect not tab.is_visible("Copy puzzle link")
@@ -40,7 +40,7 @@ test "Undo brings back a removed row and its link, and leaves the title and the 
 
 test "Clear leaves the rows alone, and the tray writes in the last row once a new one is undone" {
   set_time_limit(120s)
-  tab = hens_first_draft()
+  tab = set_hens_first()
   tab.click("Clear")
   expect rows_on_show(tab) == ["duck, hen, duck, hen", "2 ducks, hen"]
   expect tab.count(css(".request")) == 0 and headline(tab) == "Ready when you are."
@@ -55,7 +55,7 @@ test "Clear leaves the rows alone, and the tray writes in the last row once a ne
 
 test "a hidden tab takes back another's edits one at a time, and they don't move its cursor" {
   set_time_limit(120s)
-  (idle, busy) = (draft("dh-hd", "d"), open_tab("/puzzles/new"))
+  (idle, busy) = (set_puzzle("dh-hd", "d"), open_tab("/puzzles/new"))
   idle.hide()
   for button in ["Add pig to the row", "Add a row", "Add cat to the row"] { busy.click(button) }
   idle.show()

@@ -10,11 +10,10 @@ import ../trial_list { row_name }
 import ./trying_out { tryout }
 
 pub view Verdict(tryout: tryout) {
-  live draft = saved.draft
-  live par = setting.par_for(tryout.spell, @draft.chosen_par)
+  live par = setting.par_for(tryout.spell, saved.setting.chosen_par)
 
   live challenge = if tryout.outcome is some(:earned(earned)) {
-    earned.challenge(@draft.title, @draft.request, @draft.chosen_par)
+    earned.challenge(saved.setting.title, saved.setting.request, saved.setting.chosen_par)
   } else {
     none
   }
@@ -24,9 +23,9 @@ pub view Verdict(tryout: tryout) {
     some(:refused(why)) => "No link yet. {reason(why)}"
     some(:earned(_)) => if @challenge is some(challenge) {
       "The spell holds! Your puzzle has {tryout.starts.size.with_noun("test", "tests")}, and par is {challenge.par}."
-    } else if not is_title(@draft.title) {
+    } else if not is_title(saved.setting.title) {
       "No link yet. The title needs 1 to {max_title} characters."
-    } else if not is_request(@draft.request) {
+    } else if not is_request(saved.setting.request) {
       "No link yet. The request needs 1 to {max_request} characters."
     } else {
       "No link yet. Par is {@par}, but your spell has {count_charms(tryout.spell)} charms. Choose a higher par, or shorten the spell."
@@ -37,7 +36,7 @@ pub view Verdict(tryout: tryout) {
     match why {
       :empty_row(trial) => "Row {trial + 1} is empty."
       :repeated_row(trial) => "Row {trial + 1} is the same as an earlier one."
-      :too_many_tests => "There are {@draft.plan.test_count().with_commas()} tests, and a puzzle can have {max_trials} at most."
+      :too_many_tests => "There are {saved.setting.plan.test_count().with_commas()} tests, and a puzzle can have {max_trials} at most."
       :no_request(trial) => "On {row_name(trial, tryout.shown_count)}, {mishap(Parade(tryout.spell, tryout.starts[trial]))}"
       :changes_nothing => "The spell leaves every row as it was."
       :misread(failure) => "The spell goes wrong on {row_name(failure.trial, tryout.shown_count)} when {failure.reader.title} reads it."

@@ -2,7 +2,7 @@
 import test_tabs { BrowserTab, css, open_tab, wait }
 import ../helpers { SilentSpeaker, field, headline, marks }
 import ../speaker { Speaker }
-import ./filling { draft, hens_first_draft }
+import ./filling { set_hens_first, set_puzzle }
 
 with test_tabs, Speaker = SilentSpeaker {}
 
@@ -12,7 +12,7 @@ fn reader(tab: BrowserTab) -> Text { tab.texts(css(".voices [aria-selected=true]
 
 test "the words and the par leave a parade playing, and the barn, readers and rows stop it" {
   set_time_limit(120s)
-  tab = draft("dh-hd", "ddddddhhhhhh")
+  tab = set_puzzle("dh-hd", "ddddddhhhhhh")
   tab.click("Cast the spell")
   wait(2s)
   for name in ["Title", "Request", "Par"] {
@@ -32,7 +32,7 @@ test "the words and the par leave a parade playing, and the barn, readers and ro
 
 test "picking a test keeps the reader, even if it's marked as failing for another" {
   set_time_limit(120s)
-  tab = hens_first_draft()
+  tab = set_hens_first()
   tab.click("Bram reads too")
   expect reader(tab) == "The wizard"
   tab.click("Cast the spell")

@@ -5,10 +5,8 @@ import ../rules/readers { Reader }
 import ../saved
 
 pub view Words() {
-  live draft = saved.draft
-
   fn choose(reader: Reader, is_chosen: Bool) {
-    saved.change_draft(it => {
+    saved.change_setting(it => {
       others = it.plan.readers.filter(other => other != reader)
       it.plan.readers = readers_with(if is_chosen { others + [reader] } else { others })
     })
@@ -22,8 +20,8 @@ pub view Words() {
         <span>"Par"</span>
         <select
           aria-label="Par"
-          value={@draft.chosen_par}
-          on.change={saved.change_draft(it => it.chosen_par = value)}
+          value={saved.setting.chosen_par}
+          on.change={saved.change_setting(it => it.chosen_par = value)}
         >
           <option value="">"Same as my spell"</option>
           for par in 1..=max_par { <option value={par}>{par}</option> }
@@ -31,23 +29,23 @@ pub view Words() {
       </label>
     </header>
     <label>
-      <Caption name="Title" text={@draft.title} most={max_title}/>
+      <Caption name="Title" text={saved.setting.title} most={max_title}/>
       <input
         aria-label="Title"
-        aria-invalid={@draft.title.char_count() > max_title}
+        aria-invalid={saved.setting.title.char_count() > max_title}
         dir="auto"
-        value={@draft.title}
-        on.input={saved.change_draft(it => it.title = copy value)}
+        value={saved.setting.title}
+        on.input={saved.change_setting(it => it.title = copy value)}
       />
     </label>
     <label>
-      <Caption name="Request" text={@draft.request} most={max_request}/>
+      <Caption name="Request" text={saved.setting.request} most={max_request}/>
       <textarea
         aria-label="Request"
-        aria-invalid={@draft.request.char_count() > max_request}
+        aria-invalid={saved.setting.request.char_count() > max_request}
         dir="auto"
-        value={@draft.request}
-        on.input={saved.change_draft(it => it.request = copy value)}
+        value={saved.setting.request}
+        on.input={saved.change_setting(it => it.request = copy value)}
       ></textarea>
     </label>
     <div class="apprentices" role="group" aria-label="Apprentices">
@@ -57,7 +55,7 @@ pub view Words() {
           <input
             type="checkbox"
             aria-label="{reader.title} reads too"
-            checked={@draft.plan.readers.has(reader)}
+            checked={saved.setting.plan.readers.has(reader)}
             on.change={choose(reader, checked)}
           />
           <Portrait reader={reader}/>
