@@ -4,7 +4,7 @@ import widgets/dialog
 import ./art/people { Portrait }
 import ./art/prizes { Prize }
 import ./friends/listing
-import ./friends/sharing { CopyLink }
+import ./friends/sharing { CopyPuzzleLink }
 import ./rules/challenge_codes
 import ./rules/puzzles { Chapter, Puzzle }
 import ./saved
@@ -58,13 +58,13 @@ view FriendList(on.leave) {
                 <Prize rosette={rosette}/>
               }
             </a>
-            <CopyLink
+            <CopyPuzzleLink
               class="icon ghost"
               aria-label="Copy the link to {challenge.title}"
               challenge={challenge}
             >
               <Icon name={icons.link}/>
-            </CopyLink>
+            </CopyPuzzleLink>
           </li>
         }
       </ul>

@@ -2,9 +2,9 @@
 import ./best_spell { BestSpell }
 import ./book/editing { editor }
 import ./brief { Brief }
-import ./examining { examiner }
-import ./friends/sharing { CopyLink }
+import ./friends/sharing { CopyPuzzleLink }
 import ./performing { performance }
+import ./puzzle_exam { puzzle_exam }
 import ./rules/any_puzzle { AnyPuzzle }
 import ./rules/notation
 import ./saved
@@ -17,11 +17,11 @@ pub view PuzzleScreen(puzzle: AnyPuzzle, on.win) {
   live starter = notation.spell(puzzle.starter())
   live kept = saved.progress.spell(puzzle)
   live book = editor(@kept, on.change: keep())
-  live exam = examiner(puzzle, @book.spell)
+  live exam = puzzle_exam(puzzle, @book.spell)
   live trial = @exam.trials[@exam.watched]
 
   // A new row or reader doesn't rewind the parade by itself, since a cast chooses them, and then
-  // plays.
+  // plays. A small window scrolls only to the stage.
   live show = performance(
     @book,
     @exam.reader,
@@ -59,7 +59,9 @@ pub view PuzzleScreen(puzzle: AnyPuzzle, on.win) {
         <button class="ghost small" on.click={@book.set_spell(@starter)}>"Start over"</button>
       }
       if puzzle is :from_friend(challenge) {
-        <CopyLink class="ghost small" challenge={challenge}>"Copy puzzle link"</CopyLink>
+        <CopyPuzzleLink class="ghost small" challenge={challenge}>
+          "Copy puzzle link"
+        </CopyPuzzleLink>
       }
     }
     view banner() {

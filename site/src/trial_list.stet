@@ -2,13 +2,13 @@
 import icons { Icon }
 import ./art/creatures { Lineup }
 import ./art/people { Portrait }
-import ./examining { examiner }
+import ./puzzle_exam { puzzle_exam }
 import ./rules/animals { Row }
 import ./rules/charms { Spell }
 import ./rules/judge { Failure, Trial }
 import ./rules/readers { Reader }
 
-pub view TrialList(exam: examiner, on.choose: Size) {
+pub view TrialList(exam: puzzle_exam, on.choose: Size) {
   live status = match exam.verdict {
     :uncast => task_text(exam.shown_count, exam.trials.size - exam.shown_count)
     :failed(failure) => failure_text(failure, exam.shown_count)

@@ -5,14 +5,13 @@ import ../book/editing { editor }
 import ../copy_button { CopyButton }
 import ../performing { performance }
 import ../rules/animals { Animal, Row }
+import ../rules/charms { Spell }
 import ../rules/notation
 import ../rules/readers { Reader }
 import ../workshop { Workshop }
 import ./curiosities { Curiosity }
 import ./links
 import ./starting_row { StartingRow }
-
-const refusal = "This browser wouldn’t copy it. Share the page’s address instead."
 
 pub view FieldScreen(edit spell: Text, edit row: Text, edit reader: Reader) {
   live link = links.open(@spell, @row, router.query("reader"))
@@ -62,17 +61,22 @@ pub view FieldScreen(edit spell: Text, edit row: Text, edit reader: Reader) {
       </section>
     }
     view buttons() {
-      // The browser's own address can be behind the screen after many quick edits, so it isn't
-      // copied.
-      <CopyButton
-        class="ghost small"
-        path={links.path(@book.spell, @start, @reader)}
-        what="spell"
-        on.refuse={toasts.show(refusal, kind: :error)}
-      >
-        "Copy link"
-      </CopyButton>
+      <CopyFieldLink spell={@book.spell} start={@start} reader={@reader}/>
     }
     <StartingRow row={@start} on.change={set_start(value)}/>
   </Workshop>
+}
+
+const refusal = "This browser wouldn’t copy it. Share the page’s address instead."
+
+// The browser's own address can be behind the screen after many quick edits, so it isn't copied.
+view CopyFieldLink(spell: Spell, start: Row, reader: Reader) {
+  <CopyButton
+    class="ghost small"
+    path={links.path(spell, start, reader)}
+    what="spell"
+    on.refuse={toasts.show(refusal, kind: :error)}
+  >
+    "Copy link"
+  </CopyButton>
 }

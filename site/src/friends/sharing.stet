@@ -6,7 +6,7 @@ import ../rules/challenges { Challenge }
 
 pub fn path(challenge: Challenge) -> Href { "/puzzles/sent#{challenge_codes.write(challenge)}" }
 
-pub view CopyLink(challenge: Challenge, children: view(), ...button) {
+pub view CopyPuzzleLink(challenge: Challenge, children: view(), ...button) {
   // The link needn't be the page's address, so one that can't be copied has to be shown.
   var uncopied: Text? = none
 

@@ -2,9 +2,9 @@
 import ../rules/judge { Trial }
 import ../rules/setting
 import ../trial_list { Marks, TrialButton }
-import ./trying_out { tryout }
+import ./setter_exam { setter_exam }
 
-pub view AllTrials(tryout: tryout, on.choose: Size) {
+pub view AllTrials(exam: setter_exam, on.choose: Size) {
   <section class="trials paper" aria-label="Tests">
     <header>
       <h2>"Tests"</h2>
@@ -12,27 +12,27 @@ pub view AllTrials(tryout: tryout, on.choose: Size) {
     </header>
     // Only the tests that are in sight are worked out again at each edit.
     <ul id="all-trials">
-      for index in 0..tryout.starts.size row_height 48 {
-        <li><TrialLine tryout={tryout} index={index} on.choose={on.choose(index)}/></li>
+      for index in 0..exam.starts.size row_height 48 {
+        <li><TrialLine exam={exam} index={index} on.choose={on.choose(index)}/></li>
       }
     </ul>
   </section>
 }
 
-view TrialLine(tryout: tryout, index: Size, on.choose) {
-  live start = tryout.starts[index]
-  live wanted = setting.requested(tryout.spell, @start)
+view TrialLine(exam: setter_exam, index: Size, on.choose) {
+  live start = exam.starts[index]
+  live wanted = setting.requested(exam.spell, @start)
 
   <TrialButton
     index={index}
-    shown_count={tryout.shown_count}
+    shown_count={exam.shown_count}
     start={@start}
     wanted={@wanted}
-    aria-pressed={index == tryout.watched}
+    aria-pressed={index == exam.watched}
     on.click={on.choose()}
   >
-    if tryout.outcome is not none and @wanted is some(wanted) {
-      <Marks spell={tryout.spell} voices={tryout.voices} trial={Trial { start: @start, wanted }}/>
+    if exam.verdict is not none and @wanted is some(wanted) {
+      <Marks spell={exam.spell} voices={exam.voices} trial={Trial { start: @start, wanted }}/>
     }
   </TrialButton>
 }

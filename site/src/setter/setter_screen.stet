@@ -9,21 +9,22 @@ import ../saved
 import ../workshop { Workshop }
 import ./all_trials { AllTrials }
 import ./barn_form { BarnForm }
+import ./link_offer { LinkOffer }
+import ./setter_exam { setter_exam }
 import ./shown_rows { RowsOnShow }
-import ./trying_out { tryout }
-import ./verdict { Verdict }
 import ./words { Words }
 
 pub view SetterScreen() {
   live plan = saved.setting.plan
   live kept = notation.parse(saved.setting.spell) else []
   live book = editor(@kept, kept_rows: @plan.shown, on.change: keep(value))
-  live trying = tryout(@plan, @book.spell)
-  live start = @trying.starts[@trying.watched]
+  live exam = setter_exam(@plan, @book.spell)
+  live start = @exam.starts[@exam.watched]
 
   // The plan has the barn and the apprentices. The words and the par leave a parade playing.
+  // The verdict is just below the stage, and has the link, so even a phone scrolls to it.
   live show =
-    performance(@book, @trying.reader, @start, also_rewinds_on: @plan, scrolls_to_verdict: :always)
+    performance(@book, @exam.reader, @start, also_rewinds_on: @plan, scrolls_to_verdict: :always)
 
   // A blank book would request the row as it stands, and be cheered for it.
   live wanted = if count_charms(@book.spell) > 0 {
@@ -45,10 +46,10 @@ pub view SetterScreen() {
     book={@book}
     show={@show}
     kinds={Animal.all}
-    voices={@trying.voices}
+    voices={@exam.voices}
     wanted={@wanted}
-    on.cast={@trying.judge_spell()}
-    on.choose_reader={@trying.watch(@trying.watched, value)}
+    on.cast={@exam.judge_spell()}
+    on.choose_reader={@exam.choose_reader(value)}
   >
     view brief() { <Words/> }
     view above_stage() {
@@ -57,11 +58,11 @@ pub view SetterScreen() {
         <BarnForm/>
       </section>
     }
-    <Verdict tryout={@trying}/>
+    <LinkOffer exam={@exam}/>
     <AllTrials
-      tryout={@trying}
+      exam={@exam}
       on.choose={
-        @trying.watch(value, @trying.reader)
+        @exam.choose_trial(value)
         @show.replay()
       }
     />

@@ -7,7 +7,7 @@ import ./rules/wins { Win }
 
 pub type Verdict = uncast | failed(Failure) | passed(Win)
 
-pub helper examiner(puzzle: AnyPuzzle, written: Spell) {
+pub helper puzzle_exam(puzzle: AnyPuzzle, written: Spell) {
   pub live trials = puzzle.trials()
   pub live shown_count = puzzle.shown_count()
   pub live voices = puzzle.readers()

@@ -1,9 +1,9 @@
-// Casts a setter's spell on their own tests, and chooses which reading to put on stage.
+// Puts a setter's spell to their own tests, and chooses which reading to put on stage.
 import ../rules/charms { Spell }
 import ../rules/readers { Reader }
 import ../rules/setting { Outcome, Plan }
 
-pub helper tryout(plan: Plan, written: Spell) {
+pub helper setter_exam(plan: Plan, written: Spell) {
   pub live spell = written
   pub live starts = plan.starts()
   pub live shown_count = plan.shown.size
@@ -16,10 +16,10 @@ pub helper tryout(plan: Plan, written: Spell) {
   pub live watched: Size = if @chosen_trial < @starts.size { @chosen_trial } else { 0 }
   pub live reader = if @voices.has(@chosen_reader) { @chosen_reader } else { Reader.wizard }
 
-  // An outcome is kept with what was cast, so a link can't be offered for anything else.
+  // A verdict is kept with what was cast, so a link can't be offered for anything else.
   var latest: (Spell, Plan, Outcome)? = none
 
-  pub live outcome: Outcome? = if @latest is some((spell, cast_on, found))
+  pub live verdict: Outcome? = if @latest is some((spell, cast_on, found))
       and spell == written
       and cast_on == plan {
     found
@@ -38,7 +38,12 @@ pub helper tryout(plan: Plan, written: Spell) {
     }
   }
 
-  pub fn watch(trial: Size, voice: Reader) {
+  pub fn choose_reader(voice: Reader) { watch(@watched, voice) }
+
+  // Unlike on a puzzle's screen, the reader stays, even if it's another who fails this row.
+  pub fn choose_trial(index: Size) { watch(index, @reader) }
+
+  fn watch(trial: Size, voice: Reader) {
     @chosen_trial = trial
     @chosen_reader = voice
   }
