@@ -1,86 +1,60 @@
 # Too Many Ducks
 
-A puzzle game. You write find-and-replace charms for a row of farm animals, and then hear them
-misread by an apprentice who always confuses the same two words. There are sixteen puzzles, and an
-open field where any spell can be cast on any row and shared as a link. You can also set a puzzle of
-your own, and send it to a friend.
+Too Many Ducks is a puzzle game. You write find-and-replace charms for a row of farm animals, and
+then hear them misread by an apprentice who always confuses the same two words. There are sixteen
+puzzles, and an open field where any spell can be cast on any row. You can also set a puzzle for a
+friend.
 
-It's a web page of HTML and SVG, written in Stet. Stet's pages are experimental, and this one has
-only been tried in Chromium.
+It's a web page of HTML and SVG, written in Stet, with no server of its own.
 
-    stet run --watch    # serves it at http://127.0.0.1:8080, and needs Node 22.15 or later
-    stet test           # with --scripts, it needs Python 3 for the scripts in test/
+## Your first puzzle
+
+You need Stet, and Node 22.15 or later. Run this in the project's folder:
+
+    stet run --watch
+
+1. Open http://127.0.0.1:8080. A new player starts at **No more hens**, which asks you to turn every
+   hen into a duck.
+2. Press **hen** in the tray at the foot of the spellbook. It goes on the left of the first charm.
+3. Press the charm's right side, which says "nobody", and then press **duck**.
+4. Press **Cast the spell**. The hens on stage turn into ducks one by one, and the tests say "All
+   121 rows came out right."
+5. When the parade ends, a banner gives you a gold rosette, and says "The spell holds! 1 charm.
+   That’s as short as the wizard’s own." The **Puzzles** button shows 1/16.
+
+You can also type an animal's first letter, and drag charms into order. If a test fails, it's played
+on the stage. The chart below has a column for every step, and dragging along it rewinds the parade.
+
+## Testing and releasing
+
+    stet test       # add --scripts for those in test/, which need Python 3
     stet prove
-    stet release        # writes the site to site/dist
+    stet release    # writes the site to site/dist
 
-Serve it at the top of a site, with index.html as the answer to /field and /puzzles/….
-
-## Playing
-
-Choose a side of a charm, and pick animals from the tray or type their first letters. Drag the charms
-into order, and press **Cast the spell**. If a test fails, it's played on the stage. The chart under
-the stage has a column for every step, and dragging along it rewinds the parade.
-
-A spell that passes wins a rosette, which is gold if it has no more charms than the puzzle's par.
-**My best spell** brings back your shortest win, so it's safe to clear the book and try for better.
-Puzzles can be played in any order. Your spells and rosettes are saved in the browser. The open
-field's spell and starting row are kept only in its address, and Undo covers both. If part of a
-link can't be read, or is too large, the field says so.
-
-Saving has three limits. If the browser is killed, the last few seconds of play can be lost, and at
-worst a minute. If two tabs save a spell, a win or the draft within a few milliseconds, one of the two
-changes can be lost. And a browser has room for about 200 of the largest puzzles from friends, or over a
-thousand small ones. They can't be removed one by one.
+Serve site/dist at the top of a site, with index.html as the answer to /field and /puzzles/….
 
 ## The rules
 
-From the brief:
+A rule that's marked † must always hold, whatever else is changed.
 
+### Spells
+
+- A spell has up to 12 charms, with up to 4 animals on a side. A charm with nothing to find is
+  unfinished. It never applies, and isn't counted.
 - Each step uses the first applicable charm at its leftmost match, and changes nothing else.
-- An apprentice's mistake is the same every time.
-- A spell passes only if it stops with exactly the requested row on every test.
+- A spell that hasn't stopped is called off when it repeats a row, has more than 120 animals, or has
+  taken 400 steps.
+- An apprentice makes the same mistake every time, on both sides of every charm. Pip says "moose"
+  for "goose", Marigold swaps "cat" and "rat", and Bram swaps "duck" and "hen". The animals in the
+  field and the requested row aren't affected.
+- A spell passes only if it stops with exactly the requested row on every test, whoever reads it.
+  The wizard always reads too, or a swap could be beaten just by writing the wrong word.
 
-Decided here:
+### The sixteen puzzles
 
-- An apprentice misreads both sides of every charm. The animals in the field and the requested row
-  aren't affected. Pip says "moose" for "goose", Marigold swaps "cat" and "rat", and Bram swaps
-  "duck" and "hen".
-- A spell has to pass as the wizard reads it too. Otherwise a swap could be beaten just by writing
-  the wrong word.
-- Each of the sixteen is tested on its four rows on show, and those in its barn, which the table below
-  gives.
-- Every puzzle shows its par from the start.
-- A spell that hasn't stopped is called off, and fails, when it repeats a row, has more than 120
-  animals, or has taken 400 steps.
-- A spell has up to 12 charms, with up to 4 animals on a side. A charm with nothing to find never
-  applies, and isn't counted.
-- Follow the leader's par is 5, though it can be won in 4, since beating the wizard is a treat.
-- Two tabs on the same puzzle show the same spell. Undo takes back the latest change, whichever tab
-  made it.
-- Each puzzle keeps its best winning spell, exactly as it was cast. That's the one with the fewest
-  finished charms, and the latest on a tie. Only a winning cast on that puzzle changes it, from any tab.
-- **My best spell** puts it in the book, as one edit that Undo takes back, and doesn't cast it. If it's
-  the spell that was last cast, its verdict shows again, as it does after Undo.
-- A puzzle that was won before best spells were kept has none until its next win, which is kept
-  whatever its length. So a rosette can be gold while the best spell is longer than the wizard's.
-- In a window of at least 960×512, the charms scroll inside the book, and the stage stays still. After
-  a cast, and at each step that's played or wound to, the charm that's being read is in sight with at
-  least four others, or with all of a shorter spell. That never moves the cursor or the focus.
-- At 1366×650, a cast leaves its whole verdict in sight, with the stage and five charms.
-- The badge for a misread animal never covers another animal, or its own one's face.
-- There, moving the cursor or making an edit brings the cursor's side into sight, except that removing
-  a charm leaves the book where it is. An edit stops the parade. Moving the cursor doesn't, so the book
-  goes back to the parade at its next step.
-- The request and the habits stay above the book, and scroll by themselves if five charms need the room.
-- In a smaller window, such as a phone's, a cast brings the stage into view, and the book doesn't
-  follow the parade.
-- On a phone that's held sideways, which is a window at least 480 wide and under 448 tall, a cast leaves
-  the whole speech bubble, the animals and any requested row in sight to the end of the parade. The
-  winner's banner goes below them. The choice of reader, the chart and the verdict may need a scroll.
-- With forced colors, light or dark, whatever is chosen has the same colors as the rest, and a thick frame.
-
-A barn has every row that fits the puzzle's story, from one animal up to the longest. Wherever that
-depends on where an animal stands, the request says so.
+They can be played in any order. Each is tested on its four rows on show, and on its barn, which has
+every row that fits the story, from one animal up to the longest. Wherever that depends on where an
+animal stands, the request says so.
 
 | Puzzle | Its rows | Longest |
 |-|-|-:|
@@ -98,194 +72,224 @@ depends on where an animal stands, the request says so.
 | Follow the leader | A goose and a duck, then any ducks and hens | 8 |
 | About face | A cat, then any ducks and hens | 7 |
 
-## Puzzles for friends
+### Par, rosettes and best spells
 
-**Set a puzzle** is in the Puzzles menu. You write a spell, and give:
+- Every puzzle shows its par from the start. A spell that passes wins a rosette, which is gold
+  exactly when the shortest win has no more finished charms than par.† Follow the leader's par is 5,
+  though it can be won in 4, since beating the wizard is a treat.
+- Each puzzle keeps its best spell exactly as it was cast. That's the win with the fewest finished
+  charms, and the latest on a tie. Only a winning cast on that puzzle changes it, from any tab.
+- A win counts only for the very puzzle that was won, and no rosette or best spell is lost or made
+  worse.†
+- **My best spell** puts that spell in the book, and doesn't cast it.
+- A puzzle that has a rosette but no best spell keeps its next win, whatever its length. So a
+  rosette can be gold while the best spell is longer than par.
 
-- A title of 1 to 40 characters, and a request of 1 to 200, both plain text.
-- Any of the apprentices. The wizard always reads too.
-- One to four different rows to show, of 1 to 12 animals.
-- Perhaps a barn, which has a beginning of up to two animals, the kinds that may follow, and how many
-  may, up to 10. It holds every such row that isn't empty or on show, shortest first.
-- A par. It starts at "Same as my spell", which is your count of finished charms, or you can choose a
-  number up to 12.
+### Saving, tabs and Undo
 
-There can be 150 tests in all. Each requests the row that your spell leaves when the wizard reads it.
-The draft is saved in the browser, with its choice of par, which Undo and Clear leave alone.
+- Spells, rosettes, friends' puzzles and the setter's one draft are saved in the browser. Two tabs
+  on the same puzzle show the same spell, and every tab shows the same draft.
+- The open field's spell and starting row are kept only in its address, which can be shared as a
+  link. If part of a link can't be read, or is too large, the field says so.
+- Undo takes back the latest edit to the spell, the field's starting row or the setter's rows on
+  show, and nothing else.† That's so whichever tab made it, and Redo restores it. Adding or erasing
+  an animal is one edit, and so is adding or removing a row, or pressing **My best spell**.
+- Undo, Redo and Clear leave the setter's title, request, apprentices, barn and par alone.
+- An edit stops the parade, and moving the cursor doesn't. If Undo or **My best spell** brings back
+  the spell that was last cast, its verdict shows again.
 
-A cast earns **Copy puzzle link** if the wizard stops on every test, leaves at most 24 animals on each
-and changes at least one, and every chosen apprentice passes them all. Otherwise it says why, and puts
-any row that's to blame on stage. The link is offered only while the spell, rows, barn and apprentices
-are as they were cast, and it carries the words and the par that are on screen. It holds the whole
-puzzle and none of the spell, and doesn't tell whether its par was chosen or counted. Setting a puzzle
-wins no rosette.
+### Setting a puzzle
 
-The link opens a puzzle that plays like the sixteen, with a blank book, all seven animals and no hint.
-Its banner speaks of the setter's par, and never of their spell. It's then listed under **From friends**
-with its par, latest arrival first, and its link can be copied again. These puzzles don't count toward
-the sixteen or their ending. Two links are the same puzzle exactly when their words, readers, tests,
-rows on show and par are the same. A link that's cut short, unreadable or past the limits opens no
-puzzle, saves nothing, and says so.
+**Set a puzzle** is in the Puzzles menu, and wins no rosette. You write a spell, and give the
+following.
 
-These must always hold:
+- The title has 1 to 40 characters, and the request has 1 to 200. They're plain text, and are sent
+  exactly as typed, but all spaces counts as empty. A character is a Unicode code point, so 🦆 is
+  one, and a flag is two.
+- You can choose any of the apprentices.
+- One to four different rows go on show, with 1 to 12 animals each. An empty or repeated row is
+  refused, and not skipped.
+- A barn is optional. It has a beginning of up to two animals, the kinds that may follow, and how
+  many may, up to 10. It holds every such row that isn't empty or on show, shortest first.
+- Par starts at "Same as my spell", which is your count of finished charms. You can choose 1 to 12
+  instead, since no puzzle can be won in 0. The choice is saved with the draft.
 
-- Any puzzle link that the game gives can be won in its par, whoever of its readers reads.
-- A friend gets exactly the puzzle that was set, or is told that the link is broken.
-- A win counts only for the very puzzle that was won, and no rosette or best spell is lost or made worse.
-- A link carries the par that's on screen when it's copied.
-- A friend's rosette is gold exactly when their shortest win has no more finished charms than that par.
-- A link that has been sent goes on opening the same puzzle.
-- Opening one friend's puzzle never costs a player another.
-- Undo takes back the latest edit to the spell or the rows, and nothing else.
-- The screen says that a link was copied only while that's the link on offer.
+There can be 150 tests in all. Each requests the row that your spell leaves when the wizard reads
+it.
 
-Decided here:
+A cast earns **Copy puzzle link** if the wizard stops on every test, leaves at most 24 animals on
+each and changes at least one, and every chosen apprentice passes them all. Otherwise it says why,
+and puts any row that's to blame on stage. It blames the rows first, then the wizard, and then an
+apprentice.
 
-- **A chosen par that's below your count of finished charms gets no link,** since nothing shows that
-  the puzzle can be won in it. The screen says so, and leaves the choice as it is. Raising the par brings
-  the link back without another cast. The choices start at 1, since no puzzle can be won in 0.
-- A character is a Unicode code point, so 🦆 is one, and a flag is two. Words are sent exactly as they
-  were typed, but a title or a request that's all spaces counts as empty.
-- The rows on show are numbered, so the same rows in another order make another puzzle. Two barns that
-  hold the same rows make the same one, however they were described.
-- A row on show that's empty or repeated is refused, and not skipped.
-- If several things are wrong, a cast blames the rows first, then the wizard, and then an apprentice.
-- A puzzle arrives when its link is first opened. Opening it again doesn't move it up the list. Those
-  that open together are each listed once, in any order, above the earlier ones.
-- A win lists its puzzle if it's missing, as a new arrival. A puzzle that there's no room to save gets a
-  warning, and is listed only in its own tab until a win or another visit saves it.
-- A friend's puzzle has no Next puzzle button.
-- After a copy, "Copied" is shown beside the button, and covers nothing. It goes when the link changes or
-  goes, or another is copied, and only a new copy brings it back. That's so in the open field too.
-- There's one draft, which every tab shows. After a reload, it has to be cast again to earn its link.
-- Undo and Redo cover the spell and the rows on show, one edit at a time, whichever tab made it. Adding
-  or erasing an animal is an edit, and so is adding or removing a row. They leave the title, request,
-  apprentices, barn and par alone. A tab that the browser had put to sleep sees all the edits that it
-  missed as one, which Undo takes back and Redo restores together.
+The link is offered only while the spell, rows, barn and apprentices are as they were cast, and a
+reload calls for another cast. It carries the words and the par that are on screen when it's
+copied.†
 
-**A link that's made by hand may be unwinnable,** since it has no spell to check. Its checksum catches
-accidents, and not forgery. Anyone who decodes a link can read its barn and the requested rows. A link
-grows with its tests, from about 500 characters for 30 short ones to about 6,000.
+Any link that the game gives can be won in its par, whoever of its readers reads.† So a chosen par
+that's below your count of finished charms gets no link. The screen says so, and leaves the choice
+as it is. Raising the par brings the link back without another cast.
+
+### Links and friends' puzzles
+
+- A puzzle's link holds the whole puzzle and none of the spell, and doesn't tell whether its par was
+  chosen or counted. Once it's been sent, it goes on opening the same puzzle.†
+- A friend gets exactly the puzzle that was set, or is told that the link is broken.† A link that's
+  cut short, unreadable or past the limits opens no puzzle, and saves nothing.
+- The puzzle plays like the sixteen, by the par in its link, with a blank book, all seven animals,
+  no hint and no Next puzzle button. Its banner speaks of the setter's par, and never of their
+  spell. It doesn't count toward the sixteen or their ending.
+- Two links are the same puzzle exactly when their words, readers, tests, rows on show and par are
+  the same. The order of the rows on show matters, and the way in which the barn was described
+  doesn't.
+- A puzzle arrives when its link is first opened. **From friends** lists it with its par, latest
+  arrival first, and its link can be copied again. Opening it again doesn't move it up. A list that
+  an earlier version saved keeps its order, below the rest, and a damaged entry spoils no other.
+- Opening one friend's puzzle never costs a player another.† Those that open together are each
+  listed once, in any order, above the earlier ones.
+- A win lists its puzzle if it's missing, as a new arrival. A puzzle that there's no room to save
+  gets a warning, and is listed only in its own tab until a win or another visit saves it.
+- After any link is copied, "Copied" shows beside the button, only while that link is on offer.† It
+  covers nothing. It also goes when another link is copied, and only a new copy brings it back.
+
+## What's in sight
+
+In a window of at least 960×512, the charms scroll inside the book, and the stage stays still.
+
+- After a cast, and at each step that's played or wound to, the charm that's being read is in sight
+  with at least four others, or with all of a shorter spell. That never moves the cursor or the
+  focus.
+- Moving the cursor or making an edit brings the cursor's side into sight, but removing a charm or
+  editing a setter's rows leaves the book where it is. If the parade is still playing, the book goes
+  back to it at its next step.
+- The request and the habits stay above the book, and scroll by themselves if five charms need the
+  room.
+- At 1366×650, a cast leaves its whole verdict in sight, with the stage and five charms.
+
+In a smaller window, such as a phone's, a cast brings the stage into view, and the book doesn't
+follow the parade. A window that's at least 480 wide and under 448 tall is taken for a phone that's
+held sideways. On one, a cast leaves the whole speech bubble, the animals and any requested row in
+sight to the end of the parade, and the winner's banner goes below them. The choice of reader, the
+chart and the verdict may need a scroll.
+
+At every size, the badge for a misread animal never covers another animal, or its own one's face.
+With forced colors, light or dark, whatever is chosen has the same colors as the rest, and a thick
+frame.
+
+## Known limits
+
+- Stet's pages are experimental, and this one has only been tried in Chromium.
+- If the browser is killed, the last few seconds of play can be lost, and at worst a minute.
+- If two tabs save a spell, a win or the draft within a few milliseconds, one change can be lost.
+- A browser has room for about 200 of the largest puzzles from friends, or over a thousand small
+  ones. They can't be removed one by one.
+- Damaged saved progress opens at 0/16, with no warning.
+- A setter's spell is gone after Clear and leaving the screen.
+- A tab that the browser had put to sleep sees all the edits that it missed as one, which Undo takes
+  back and Redo restores together.
+- A tab that runs an older version may stop saving the draft, and doesn't list puzzles that arrived
+  in this one.
+- An open-field link that's cut short can open as a shorter spell or row, or on the default row,
+  with no warning.
+- A puzzle link that's made by hand may be unwinnable, since it has no spell to check. Its checksum
+  catches accidents, and not forgery.
+- Anyone who decodes a puzzle link can read its barn and the requested rows.
+- A puzzle link grows with its tests, from about 500 characters for 30 short ones to about 6,000.
 
 ## What's proved
 
-These hold for every spell and every row, and for friends' puzzles as well as the sixteen. The claims are in
-site/src/rules, site/src/book/draft.stet and site/src/stage/speech.stet. They say nothing of a call that
-panics, and three jobs that they rely on are only tested:
+These hold for every spell and row, and for friends' puzzles as well as the sixteen. The claims are
+in site/src/rules, book/draft.stet and stage/speech.stet, and say nothing of a call that panics.
 
-- Finding a puzzle's tests, requested rows and readers. That includes the rows in a barn, their count,
-  and the apprentices that a setter has chosen.
-- Checking that a title, a request or a link is within its limits.
-- The page's part: handing the rules what's on screen, showing their answers, and saving in the browser.
-
-Casting a spell:
-
-- Every step in a parade's record uses the first charm that applies, at its leftmost match, and
-  leaves the animals on either side as they were.
-- Working out a parade always ends. It's said to have stopped exactly when no charm applies. It never
-  goes on past a repeated row, a row of more than 120 animals, or step 400, and is called off for
-  nothing else.
-- A reader says each word in one way, wherever it stands in a spell. The wizard makes no mistakes,
-  and each apprentice makes just the one that's given above.
-- Every chapter lists the wizard as a reader. An apprentice is listed only in their own and at the fair.
-- A spell wins exactly when it stops within the limits on the requested row, on every test and for
-  every reader. If it loses, the judge names a row and a reader that do fail.
-- A reader's closing remark is a happy one exactly when the parade has stopped on the requested row.
-
-Rosettes and saved spells:
-
-- Only a win changes a player's rosettes, and only for the puzzle that was won. No win is lost or made
-  worse.
-- A rosette is gold exactly when the shortest win has no more finished charms than the puzzle's par.
-  A friend's puzzle goes by the par in its link.
-- A win becomes the puzzle's best spell, charm for charm, unless the one that's kept has fewer finished
-  charms. No best spell is lost, swapped for a longer one, or changed by a win on another puzzle. That
-  a best spell wins its puzzle is checked each time that it's read.
-- A spell that's written out for a link, or kept for a puzzle, reads back the same. Keeping one leaves
-  the other puzzles' spells alone.
-- Two different puzzles are never saved under one name, so they never share a spell or a win.
-
-Puzzles for friends:
-
-- A setter's cast earns a link only if the wizard stops on every test with at most 24 animals, changes at
-  least one, and every reader passes them all. If it's refused, the reason is true of the row that's blamed.
-- After such a cast, the link is held back only if the title or the request is outside its limits, or
-  the chosen par is below the spell's count of finished charms.
-- The link's puzzle has the setter's words, and the readers and rows that were cast. It requests what the
-  wizard leaves. Its par is the chosen one, or else the spell's count of finished charms.
-- The setter's spell wins that puzzle, in no more than its par.
-- The code in a link opens as exactly the puzzle that was written, or not at all if that's past the limits.
-  The limits are checked each time that a link is offered. A code that's cut short never opens.
-- A puzzle that arrives goes above all those that its tab knows of, unless it's there already. The rest
-  keep their order. That tabs don't overwrite one another's arrivals is only tested.
-
-The spellbook:
-
-- It accepts a spell exactly when that has at most 12 charms and 4 animals on a side, and holds it
-  unchanged. An empty spell becomes one blank charm. No edit takes it past those limits.
-- Writing or erasing an animal changes only the side at the cursor. Adding, removing or moving a
-  charm leaves the others as they were, and in their order. Moving the cursor changes no charm.
+- **Parades.** Each step uses the first charm that applies, at its leftmost match, and changes
+  nothing else. A parade always ends, is said to have stopped exactly when no charm applies, and is
+  called off at the three limits and for nothing else.
+- **Readers.** Each says a word in one way, wherever it stands. The wizard makes no mistakes, and
+  each apprentice makes just their own. Every chapter lists the wizard, and an apprentice is listed
+  only in their own chapter and at the fair.
+- **Judging.** A spell wins exactly when it passes as the rules say. If it loses, the judge names a
+  row and a reader that do fail. A closing remark is happy exactly when the parade has stopped on
+  the requested row.
+- **Rosettes and best spells.** Only a win changes a rosette, and only its own puzzle's. It's gold
+  exactly when the shortest win is within par. A win becomes the best spell unless the one that's
+  kept is shorter, and changes no other puzzle's. Neither is ever lost or made worse. That a best
+  spell wins is checked each time that it's read.
+- **Saved spells.** A spell that's kept, or written for a link, reads back the same. Keeping one
+  leaves the others alone, and two puzzles never share a saved name.
+- **Earning a link.** A cast earns one only if the wizard stops on every test with at most 24
+  animals, changes at least one, and every reader passes. A refusal's reason is true of the row
+  that's blamed. After that, the link is held back only for its title, its request or too low a par.
+- **What a link holds.** It has the setter's words and par, and the readers and rows that were cast.
+  It requests what the wizard leaves, and the setter's spell wins it within par. Its code opens as
+  exactly that puzzle, or not at all if that's past the limits, which are checked each time that a
+  link is offered. A code that's cut short never opens.
+- **Arrivals.** A new puzzle goes above all those that its tab knows of, and the rest keep their
+  order.
+- **The spellbook.** It accepts just the spells that are within its limits, and holds them
+  unchanged, though an empty one becomes one blank charm. No edit takes it past those limits.
+  Writing or erasing changes only the side at the cursor. Adding, removing or moving a charm leaves
+  the others as they were, and in order. Moving the cursor changes no charm.
 
 The compiler also checks that only saved.stet and sound.stet use the browser's storage.
 
 ## What's only tested
 
-- That the page hands the judge the spell and the puzzle that are on screen, and shows its verdict
-  only for those. One test plays the whole game through the page, and another casts a spell that fails
-  only on a puzzle's last row.
-- That each barn has just the rows in the table above. The test goes through every short row.
-- That each request allows just the orders of animals that its barn has, on rows of up to five.
-- That each puzzle's requested rows match its words. The 64 on show were worked out by hand, and every
-  row is compared with a second version of the request, which works on text.
-- That each puzzle is in the right chapter, that it can be solved in the wizard's number of charms,
-  and that the apprentice ruins the wizard's draft. A shorter spell may exist.
-- That spells and wins reach the browser's storage and come back, with two tabs open too, and that a
-  game saved by the first version still opens.
-- That each winning cast is recorded, and that My best spell gives back the right spell and its count.
-- That the stage plays the chosen row in the chosen voice, and all that's drawn: the animals, the
-  chart, the marks and the figures.
-- That the buttons, the keys and dragging make the right edit, and that the page fits a phone.
-- Which charms are in sight during a parade and after an edit, at 1366×650 and 1280×800, and that the
-  stage stays still at those sizes and at 390×800.
-- That a cast leaves the whole stage in sight on every screen, at five sideways sizes down to 667×320.
-- That what's chosen is readable and stands out with forced colors, in Chromium's two emulated palettes.
-- That Undo and Redo go through just the spells and rows that have been on screen, in the open field
-  and in two tabs on the setter's screen.
-- That a copied link opens what was on screen, and that one that can't be read gets a warning.
-- That "Copied" is said only of the link on offer, and leaves the button and the verdict in sight.
-- That the ending is shown once all sixteen are solved, in any order, and never for a friend's puzzle.
-- That a set barn has the rows that its choices give, and the count that's shown. Small ones are compared
-  with a second version of the rule.
-- That the setter's screen keeps its draft, and offers a link only for what was cast, with the words
-  and the par that are on screen. A draft from before par could be chosen still opens, and a link that
-  was copied then is still the same, letter for letter.
-- That a link is refused if it has a character changed, lost or added, or is just past any one limit,
-  and that a broken link saves nothing.
-- The list under From friends, the banner's words, and that links and saved names keep the form that
-  they first had. A list that an earlier version saved still opens, in its order.
-- That links which open together are all listed, and that a win lists a missing puzzle. One test lands
-  the tabs' saves in random orders, and a script opens four at once in Chromium, ten times.
-- That par and the verdict are in sight at 1366×650, that no badge covers a neighbor, and that the largest
-  puzzle can be set and played at that size and at 340×700, with its par chosen.
-- Which words are spoken, and that each step makes a noise. Nobody has listened to either.
+The proofs rely on three jobs that are only tested: finding a puzzle's tests, requested rows and
+readers; checking that a title, a request or a link is within its limits; and the page's own part,
+which hands the rules what's on screen, shows their answers, and saves.
+
+- **The puzzles.** Each of the sixteen is in the right chapter, and can be solved in its par, though
+  a shorter spell may exist. If it starts with a spell of the wizard's, the apprentice ruins that.
+  Its barn has just the rows in the table, and its request allows just those orders of animals, on
+  rows of up to five. The 64 requested rows on show were worked out by hand, and every row is
+  compared with a second version of the request.
+- **Casting.** The page hands the judge the spell and the puzzle that are on screen, and shows a
+  verdict only for those. Each win is recorded, and My best spell gives back the right spell and its
+  count. The ending comes once all sixteen are solved, in any order, and never for a friend's
+  puzzle. Tests play the first puzzle as it's given above, and the whole game.
+- **The book and the stage.** The buttons, the keys and dragging make the right edit. Undo and Redo
+  go through just the spells and rows that have been on screen, in two tabs too. The stage plays the
+  chosen row in the chosen voice, and draws the right animals, chart, marks and figures. Tests check
+  which words are spoken, and that each step makes a noise, but nobody has listened to either.
+- **Saving.** Spells, wins and the draft reach the browser's storage and come back, with two tabs
+  open too. Games, drafts and lists that earlier versions saved still open, and links and saved
+  names keep their form, letter for letter.
+- **Setting a puzzle.** A barn has the rows that its choices give, and the count that's shown. Small
+  ones are compared with a second version of the rule. The readers are those that were chosen. A
+  link is offered only for what was cast, with the words and the par that are on screen.
+- **Links.** A copied link opens what was on screen, and an open-field link that can't be read gets
+  a warning. A puzzle link is refused, and saves nothing, if it has a character changed, lost or
+  added, or is just past any one limit. "Copied" is said only of the link on offer, and hides
+  neither the button nor the verdict.
+- **Friends' puzzles.** The banner has the right words. The list has old, new, damaged and unsaved
+  entries in the right order, and a win lists a missing one. Links that open together are all
+  listed: one test lands their saves in random orders, and a script opens four at once in Chromium,
+  ten times.
+- **What's in sight.** The book's scrolling is tested at 1366×650 and 1280×800, and the stage stays
+  still at those sizes and at 390×800. Par and the verdict are checked at 1366×650, and the largest
+  puzzle is set and played at that size and at 340×700. Tests also cover the badges, five sideways
+  sizes down to 667×320 on every screen, and Chromium's two emulated palettes of forced colors.
 
 ## The code
 
 | In site/src | |
 |-|-|
-| rules/ | Charms, parades, readers, the judge, the puzzles, wins, progress, best spells, and setting a puzzle (a "challenge"), with no vars or views |
-| book/ | The spellbook, the draft that it edits, its scrolling, and Undo |
+| rules/ | The game's rules, with no vars or views. A puzzle that's being set is a `Setting`, and one that's been sent is a `Challenge` |
+| book/ | The spellbook, the `Draft` that it edits, its scrolling, and Undo |
 | stage/ | The parade, its playback and its chart |
 | field/ | The open field, and its links |
 | setter/ | The screen where a puzzle is set |
-| friends/ | Opening and copying a puzzle's link |
+| friends/ | Opening, listing and copying friends' puzzles |
 | art/ | The drawings |
-| the top | The screens, saving, sound, the button that copies a link, and the page tests |
+| the top | A puzzle's screen, saving, sound, and the button that copies a link |
 
+The three screens share workshop.stet, which draws the book and the stage, and performing.stet,
+which plays and rewinds the parade. The page tests share helpers.tests, sight.tests and seen.tests.
 The scripts in test/ drive Chromium themselves, for what a page test can't do.
 
-The page uses Stet's look, icons, sortable list, undo, dialogs, tabs, toasts, tooltips and shortcuts.
-It leaves extra/data_table, since the tests are buttons with pictures on them, in a fixed order, and
-there's nothing to sort or filter. The setter's long list of them is a loop with `row_height`. It leaves
-extra/panes, since the request and the book share their room by a rule, and there's no divider to drag.
-"Copied" isn't a toast, since a toast can cover its button, and stays after the link has changed.
+The page uses Stet's look, icons, sortable list, undo, dialogs, tabs, toasts, tooltips and
+shortcuts. It leaves extra/data_table, since the tests are buttons with pictures on them, in a fixed
+order, and there's nothing to sort or filter. The setter's long list of them is a loop with
+`row_height`. It leaves extra/panes, since the request and the book share their room by a rule, and
+there's no divider to drag. "Copied" isn't a toast, since a toast can cover its button, and stays
+after the link has changed.

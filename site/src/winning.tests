@@ -42,6 +42,19 @@ test "the whole game can be played through, from one puzzle to the next" {
   expect tab.count(css("dialog [aria-label='gold rosette']")) == 16
 }
 
+test "the first puzzle goes just as README.md says" {
+  tab = open_tab("/")
+  expect tab.texts(css("h1")) == ["No more hens"]
+  tab.click(css(".tray button", text: "hen"))
+  tab.click(css(".slot", text: "nobody"))
+  tab.click(css(".tray button", text: "duck"))
+  tab.click("Cast the spell")
+  expect status(tab) == "All 121 rows came out right."
+  wait(5s)
+  expect banner(tab) == ["The spell holds!", "1 charm. That’s as short as the wizard’s own."]
+  expect tab.name_of(css(".victory .prize svg")) == "gold rosette" and tally(tab) == "1/16"
+}
+
 test "a failed spell wins nothing" {
   tab = open_tab("/")
   cast_to_the_end(tab, "pp-.h-d")
