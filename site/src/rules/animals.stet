@@ -45,6 +45,19 @@ pub fn letters(animals: [Animal]) -> Text {
   animals.map(animal => "{animal.letter}").join("")
 }
 
+// A cast spends most of its time here. In a browser, `==` on rows is slower, and its speed varies
+// with whatever else the page has compared.
+pub fn stands_at(part: [Animal], whole: [Animal], at: Size) -> Bool {
+  require at + part.size <= whole.size
+  claim result == (whole[at..at + part.size] == part)
+
+  for index, animal in part {
+    if whole[at + index] != animal { return false }
+  }
+
+  true
+}
+
 // Names a row for a person, as in "2 ducks, hen".
 pub fn describe(animals: [Animal]) -> Text {
   if animals.is_empty() { return "nobody" }

@@ -1,5 +1,5 @@
 // Charms, spells and steps. A step uses the first charm that applies, at its leftmost match.
-import ./animals { Animal, Row }
+import ./animals { Animal, Row, stands_at }
 
 // A charm with nothing to find is unfinished, and never applies.
 pub data Charm { find: Row = [], make: Row = [] }
@@ -54,7 +54,7 @@ fn Charm.leftmost_match(self, row: [Animal]) -> Size? {
 
   if @find.is_empty() { return none }
   for at in 0..row.size - @find.size + 1 {
-    if row[at..at + @find.size] == @find { return at }
+    if stands_at(@find, row, at) { return at }
   }
 
   none

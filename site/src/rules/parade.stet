@@ -1,5 +1,5 @@
 // A spell cast on one row, with a record of every step until it ends.
-import ./animals { Animal, Row }
+import ./animals { Animal, Row, stands_at }
 import ./charms { Charm, Move, Spell, is_at_rest, is_due, is_rewritten, next_move }
 
 // Nobody can tell in general whether a spell will stop, so it's called off past these limits.
@@ -52,8 +52,10 @@ pub fn Parade.new(spell: [Charm], start: [Animal]) -> Parade {
 
 fn reason_to_call_off(rows: [Row]) -> Ending? {
   steps = rows.size - 1
-  if rows[steps].size > max_animals { return :exploded }
-  if rows[..steps].find(rows[steps]) is some(since) { return :looping(since) }
+  last = rows[steps]
+  if last.size > max_animals { return :exploded }
+  repeated = rows[..steps].find_where(row => row.size == last.size and stands_at(last, row, 0))
+  if repeated is some(since) { return :looping(since) }
   if steps >= max_steps { return :exhausted }
   none
 }
